@@ -1,0 +1,81 @@
+// The dune, the sun and the temperature of the sand. Points are seen from above, with x running
+// east from the crest and y along it. Temperatures are in hundredths of a degree Celsius.
+import ./balance { Foot, Planted, Point }
+
+// Play starts at ten o'clock, and the sun is overhead two hours later.
+pub const noon = 120
+pub type Minute = Int where 0 <= it <= noon
+
+pub const coolest = 4600
+pub const hottest = 8800
+pub type SandHeat = Int where coolest <= it <= hottest
+
+pub table Side | sign: Int {
+  west         | -1
+  east         | 1
+}
+
+pub fn Side.other(self) -> Side {
+  if self is :west { :east } else { :west }
+}
+
+// Each lizard keeps to its own side, and they touch when both are no steps back from the crest.
+pub const max_steps_back = 3
+pub type StepsBack = Int where 0 <= it <= max_steps_back
+const stride = 10
+const footprint_radius = 4
+
+// All that the sand feels of a lizard.
+pub data Figure { side: Side, steps_back: StepsBack, planted: Planted }
+
+pub fn Figure.middle_x(self) -> Int { @side.sign * (balance.flank_x + stride * @steps_back) }
+
+// Converts a point in the lizard's own terms, where x is toward its rival, to one on the dune.
+pub fn Figure.on_dune(self, point: Point) -> Point {
+  Point { x: @middle_x() - @side.sign * point.x, y: point.y }
+}
+
+fn Figure.treads_on(self, point: Point) -> Bool {
+  Foot.all.any(foot => {
+    center = @on_dune(foot.point())
+    dx = point.x - center.x
+    dy = point.y - center.y
+    @planted[Int(foot)] and dx * dx + dy * dy <= footprint_radius * footprint_radius
+  })
+}
+
+const shadow_half_length = 28
+
+// The sun is in the east, so a shadow falls to the west, and it shrinks as the sun climbs.
+pub fn Figure.shades(self, point: Point, minute: Minute) -> Bool {
+  longest = 4 + (noon - minute) / 2
+  span = shadow_half_length * shadow_half_length
+  reach = longest * (span - point.y * point.y) / span
+  0 <= @middle_x() - point.x < reach
+}
+
+pub fn sun_degrees(minute: Minute) -> Int { 60 + minute / 4 }
+
+// Rises from 0 to half of `period`, and falls again.
+fn zigzag(n: Int, period: Int) -> Int { (n.floor_mod(period) - period / 2).abs() }
+
+// The percentage of the sun's heat that open sand takes. The ripples are the same on both sides,
+// but the east face is tilted toward the sun.
+fn openness(point: Point) -> Int {
+  ripple = zigzag(point.y + zigzag(point.x.abs() + 6, 56) / 3, 16)
+  88 + 5 * ripple / 2 + if point.x > 0 { 6 } else { 0 }
+}
+
+fn heat_at(percent: Int, minute: Minute) -> SandHeat {
+  coolest + (600 + 25 * minute) * percent / 100
+}
+
+pub fn at_start(point: Point) -> SandHeat { heat_at(openness(point), 0) }
+
+// Sand takes a while to follow the sun, which is why a footprint stays cool and then fades.
+pub fn after_minute(heat: SandHeat, point: Point, minute: Minute, figures: [Figure]) -> SandHeat {
+  var percent = openness(point)
+  if figures.any(figure => figure.shades(point, minute)) { percent = percent * 2 / 3 }
+  if figures.any(figure => figure.treads_on(point)) { percent /= 5 }
+  heat + (heat_at(percent, minute) - heat) / 6
+}
