@@ -30,6 +30,12 @@ pub fn lifted(toe: ToeHeat) -> ToeHeat {
   toe - (toe - breeze).ceil_div(11)
 }
 
+pub fn hottest(heats: [ToeHeat; 4]) -> ToeHeat {
+  claim heats.has(result) and every heat in heats { heat <= result }
+
+  max(max(heats[0], heats[1]), max(heats[2], heats[3]))
+}
+
 // Writes a temperature, or a difference between two, exactly.
 pub fn degrees(heat: Int) -> Text {
   require heat >= 0
