@@ -1,0 +1,146 @@
+// Reads entry forms, which have a line such as "Gus: step closer unless shaded; swap diagonals" for
+// each lizard. README.md describes the language.
+import unicode
+import ./balance { Foot }
+import ./rule {
+  Action, Clause, Condition, Flag, FootCount, Footwork, Measure, Motion, Question, Rule,
+}
+
+// `wording` is the rule as it was entered, in lower case and with its spacing tidied.
+pub data Entrant { name: Text, wording: Text, rule: Rule }
+
+pub data BadEntry { line_number: Int, message: Text }
+
+type Mistake { message: Text }
+
+fn parse_number(text: Str) -> F64 {
+  is_plain = text.bytes.all(byte => byte.is_digit() or byte == '.')
+  if is_plain and text.to_float() is some(number) { return number }
+  fail Mistake { message: "expected a number such as 41.5, but found '{text}'" }
+}
+
+fn parse_question(text: Str) -> Question {
+  if Flag.all.first_where(flag => flag.words == text) is some(flag) { return :flag(flag) }
+  for measure in Measure.all {
+    if text.strip_prefix("{measure.words} above ") is some(limit) {
+      return :above(measure, parse_number(limit))
+    }
+
+    if text.strip_prefix("{measure.words} below ") is some(limit) {
+      return :below(measure, parse_number(limit))
+    }
+  }
+
+  flags = Flag.all.map(flag => flag.words).join(", ")
+  measures = Measure.all.map(measure => measure.words).join(", ")
+  fail Mistake {
+    message: "a lizard can't sense '{text}'. Try {flags}, or one of these with 'above N' or 'below N': {measures}",
+  }
+}
+
+fn parse_condition(text: Str) -> Condition {
+  Condition {
+    question: parse_question(text.trim_prefix("not ")),
+    is_negated: text.starts_with("not "),
+  }
+}
+
+fn parse_lift(feet: Str) -> Footwork {
+  if feet == "the hottest" { return :lift_hottest(none) }
+  if feet.strip_prefix("the hottest ") is some(digits) {
+    if digits.to_int() is some(number) and FootCount.of(number) is some(count) {
+      return :lift_hottest(count)
+    }
+
+    fail Mistake { message: "expected from 1 to 4 feet, but found '{digits}'" }
+  }
+
+  var planted = balance.all_planted
+  for label in feet.split_text(" and ") {
+    foot = Foot.all.first_where(foot => foot.label == label) else {
+      labels = Foot.all.map(foot => foot.label).join(", ")
+      fail Mistake { message: "a lizard can't lift '{label}'. Try the hottest, {labels}" }
+    }
+
+    planted[Int(foot)] = false
+  }
+
+  :stand_on(planted)
+}
+
+fn parse_action(text: Str) -> Action {
+  if Motion.all.first_where(motion => motion.words == text) is some(motion) {
+    return :motion(motion)
+  }
+
+  if text.strip_prefix("lift ") is some(feet) { return :footwork(parse_lift(feet)) }
+  match text {
+    "swap diagonals" => :footwork(:swap_diagonals)
+    "plant all" => :footwork(:stand_on(balance.all_planted))
+    "hold" => :footwork(:hold)
+    else => {
+      motions = Motion.all.map(motion => motion.words).join(", ")
+      fail Mistake {
+        message: "a lizard can't '{text}'. Try {motions}, swap diagonals, lift the hottest, plant all or hold",
+      }
+    }
+  }
+}
+
+fn parse_clause(text: Str) -> Clause {
+  for keyword in ["if", "unless"] {
+    (action, some(conditions)) = text.cut_text(" {keyword} ") else continue
+    return Clause {
+      action: parse_action(action),
+      conditions: conditions.split_text(" and ").map(condition => parse_condition(condition)),
+      is_unless: keyword == "unless",
+    }
+  }
+
+  Clause { action: parse_action(text) }
+}
+
+fn tidy(text: Str) -> Text { unicode.words(text).join(" ") }
+
+fn parse_entrant(line: Str) -> Entrant {
+  (before, some(after)) = line.cut(':')
+    else fail Mistake { message: "expected a name, a colon and a rule" }
+
+  name = tidy(before)
+  if unicode.display_width(name) == 0 { fail Mistake { message: "the lizard has no name" } }
+  if name.char_list().any(c => c.is_unsafe_to_print()) {
+    fail Mistake { message: "the name has a character that can't be printed" }
+  }
+
+  clauses = after.split(';').map(clause => tidy(clause.lower_ascii())).filter(c => not c.is_empty())
+  if clauses.is_empty() { fail Mistake { message: "{name} has no rule" } }
+  Entrant {
+    name,
+    wording: clauses.join("; "),
+    rule: Rule { clauses: clauses.map(clause => parse_clause(clause)) },
+  }
+}
+
+// Adds the form's lizards to the field. Blank lines, and those that begin with #, are skipped.
+pub fn enter(edit field: List<Entrant>, form: Str) {
+  var taken = Set.of(field.map(entrant => unicode.name_key(entrant.name)))
+  for index, raw_line in form.trim_prefix("\u{feff}").lines() {
+    line = unicode.trim(raw_line)
+    if line.is_empty() or line.starts_with("#") { continue }
+    line_number = index + 1
+    entrant = parse_entrant(line) catch e { fail BadEntry { line_number, message: e.message } }
+    key = unicode.name_key(entrant.name)
+    if taken.has(key) {
+      fail BadEntry { line_number, message: "{entrant.name} is already entered" }
+    }
+
+    taken.add(key)
+    field.push(entrant)
+  }
+}
+
+pub fn parse(form: Str) -> List<Entrant> {
+  var field = List<Entrant>()
+  enter(edit field, form)
+  field
+}

@@ -1,0 +1,80 @@
+fn complaint(form: Str) -> Text {
+  _ = parse(form) catch e { return "{e.line_number}: {e.message}" }
+  "accepted"
+}
+
+test "a form with comments, odd spacing and capitals" {
+  field = parse(
+    "\u{feff}# Mine\r\n\r\n  Señor   Toes :LEAN  unless not Shaded and heat above 41.5;hold;\r\n"
+  )
+  conditions: List<Condition> = [
+    Condition { question: :flag(:shaded), is_negated: true },
+    Condition { question: :above(:heat, 41.5) },
+  ]
+  expect field == [
+    Entrant {
+      name: "Señor Toes",
+      wording: "lean unless not shaded and heat above 41.5; hold",
+      rule: Rule {
+        clauses: [
+          Clause { action: :motion(:lean), conditions, is_unless: true },
+          Clause { action: :footwork(:hold) },
+        ],
+      },
+    },
+  ]
+}
+
+test "every action" {
+  motion = each(Motion.all)
+  expect parse_action(motion.words) == :motion(motion)
+  expect parse_action("swap diagonals") == :footwork(:swap_diagonals)
+  expect parse_action("lift the hottest") == :footwork(:lift_hottest(none))
+  expect parse_action("lift the hottest 4") == :footwork(:lift_hottest(4))
+  expect parse_action("plant all") == :footwork(:stand_on([true, true, true, true]))
+  expect parse_action("lift far back and near front")
+    == :footwork(:stand_on([true, false, true, false]))
+}
+
+test "every question" {
+  flag = each(Flag.all)
+  expect parse_question(flag.words) == :flag(flag)
+  measure = each(Measure.all)
+  expect parse_question("{measure.words} above 2") == :above(measure, 2.0)
+  expect parse_question("{measure.words} below 0.5") == :below(measure, 0.5)
+}
+
+test "a rule can't ask about the rival's toes" {
+  expect complaint("A: lean if rival heat above 40")
+    .starts_with("1: a lizard can't sense 'rival heat above 40'. Try touching, ")
+}
+
+test "each mistake is named, with its line" {
+  expect complaint("\n# x\nswap diagonals") == "3: expected a name, a colon and a rule"
+  expect complaint(each(": hold", "\u{200b}: hold")) == "1: the lizard has no name"
+  expect complaint("A\u{1b}: hold") == "1: the name has a character that can't be printed"
+  expect complaint("A: ;") == "1: A has no rule"
+  expect complaint("Ann: hold\nANN: lean") == "2: ANN is already entered"
+  expect complaint("A: fly").starts_with("1: a lizard can't 'fly'. Try lean, ")
+  expect complaint("A: lean if").starts_with("1: a lizard can't 'lean if'.")
+  expect complaint("A: lift tail").starts_with("1: a lizard can't lift 'tail'.")
+  count = each("0", "5", "99999999999999999999")
+  expect complaint("A: lift the hottest {count}")
+    == "1: expected from 1 to 4 feet, but found '{count}'"
+  number = each("nan", "-1", "1.2.3", ".")
+  expect complaint("A: hold if heat above {number}")
+    == "1: expected a number such as 41.5, but found '{number}'"
+}
+
+test "a damaged form is accepted or refused, and what's accepted reads back" (
+  at: u8,
+  with_text: Text,
+) {
+  form =
+    "A: lean if not leaned on and sun below 80; lift the hottest 2; lift far back unless shaded"
+  cut = Int(at) % form.size
+  field = parse("{form[..cut]}{with_text}{form[cut + 1..]}") catch _ { return }
+  for entrant in field {
+    expect parse("{entrant.name}: {entrant.wording}") == [entrant]
+  }
+}
