@@ -1,0 +1,266 @@
+// One match, a minute at a time. Both lizards choose at once, from how the last minute left them.
+import ./balance { Foot, Planted, Posture, Stance }
+import ./rule { Move, Rule, Senses }
+import ./sand { Figure, Minute, SandHeat, Side, StepsBack }
+import ./toes { Load, ToeHeat }
+
+// This includes the minute of the fall.
+pub const fall_minutes = 3
+
+const starting_steps_back = 2
+
+pub data Lizard {
+  side: Side,
+  steps_back: StepsBack = starting_steps_back,
+  // In the minute of a fall, this is the stance that failed.
+  stance: Stance = Stance { planted: balance.all_planted, posture: :upright },
+  // This is 0 while it's on its feet, and 1 in the minute of a fall.
+  minutes_down: Int = 0,
+  minutes_held: Int = 0,
+  falls: Int = 0,
+  toes: [ToeHeat; 4] = [toes.breeze; 4],
+}
+
+pub fn Lizard.is_down(self) -> Bool { @minutes_down > 0 }
+pub fn Lizard.just_toppled(self) -> Bool { @minutes_down == 1 }
+pub fn Lizard.is_leaning(self) -> Bool { @stance.posture is :leaning_on_rival and not @is_down() }
+pub fn Lizard.hottest_toe(self) -> ToeHeat { toes.hottest(@toes) }
+
+// A fallen lizard scrabbles at the sand with all four feet.
+pub fn Lizard.on_sand(self) -> Planted {
+  if @is_down() { balance.all_planted } else { @stance.planted }
+}
+
+pub fn Lizard.figure(self) -> Figure {
+  Figure { side: @side, steps_back: @steps_back, planted: @on_sand() }
+}
+
+// How things stand at the end of a minute.
+pub data Frame { minute: Minute, west: Lizard, east: Lizard }
+
+pub fn Frame.lizard(self, side: Side) -> Lizard {
+  if side is :west { @west } else { @east }
+}
+
+pub fn Frame.figures(self) -> [Figure; 2] { [@west.figure(), @east.figure()] }
+
+pub fn Frame.is_in_rivals_shade(self, side: Side) -> Bool {
+  near_foot = @lizard(side).figure().on_dune(Foot.near_front.point())
+  @lizard(side.other()).figure().shades(near_foot, @minute)
+}
+
+fn Frame.senses(self, side: Side) -> Senses {
+  own = @lizard(side)
+  rival = @lizard(side.other())
+  Senses {
+    toes: own.toes,
+    planted: own.on_sand(),
+    minutes_held: own.minutes_held,
+    is_leaning: own.is_leaning(),
+    is_leaned_on: rival.is_leaning(),
+    is_shaded: @is_in_rivals_shade(side),
+    gap: own.steps_back + rival.steps_back,
+    sun_degrees: sand.sun_degrees(@minute),
+    falls: own.falls,
+    rival_falls: rival.falls,
+    rival_lifts: balance.lifted_count(rival.on_sand()),
+    is_rival_down: rival.is_down(),
+  }
+}
+
+fn Frame.choice(self, side: Side, rule: Rule) -> Move { rule.decide(@senses(side)) }
+
+// The toes that a rule can't feel make no difference to its choice.
+pub proof fn rivals_toes_are_hidden(frame: Frame, rule: Rule, other_toes: [ToeHeat; 4]) {
+  claim frame.choice(:west, rule)
+    == Frame { ..frame, east: Lizard { ..frame.east, toes: other_toes } }.choice(:west, rule)
+  claim frame.choice(:east, rule)
+    == Frame { ..frame, west: Lizard { ..frame.west, toes: other_toes } }.choice(:east, rule)
+}
+
+// Makes a move, on the hope that the rival will be there for a lean.
+fn Lizard.after_move(self, move: Move) -> Lizard {
+  if 0 < @minutes_down < fall_minutes {
+    sprawl = Stance { planted: balance.all_planted, posture: :upright }
+    return Lizard { ..self, stance: sprawl, minutes_down: @minutes_down + 1 }
+  }
+
+  // A step past the crest, or off the foot of the dune, goes nowhere.
+  steps_back = match move.motion {
+    :step_closer => max(@steps_back - 1, 0)
+    :step_aside => min(@steps_back + 1, sand.max_steps_back)
+    :lean | :stay => @steps_back
+  }
+
+  posture: Posture = if move.motion is :lean { :leaning_on_rival } else { :upright }
+  is_same_feet = move.planted == @on_sand() and not @is_down()
+  Lizard {
+    ..self,
+    steps_back,
+    stance: Stance { planted: move.planted, posture },
+    minutes_down: 0,
+    minutes_held: if is_same_feet { @minutes_held + 1 } else { 1 },
+  }
+}
+
+// Both lizards have made their moves, and this finds out whether this one's comes off.
+fn Lizard.after_balancing(self, rival: Lizard) -> Lizard {
+  if @is_down() { return self }
+
+  is_touching = @steps_back == 0 and rival.steps_back == 0
+  is_rival_there = is_touching and not rival.is_down() and not rival.stance.topples()
+  var stance = @stance
+  if stance.posture is :leaning_on_rival and not is_rival_there { stance.posture = :leaning_on_air }
+  if not stance.topples() { return self }
+
+  Lizard { ..self, stance, minutes_down: 1, falls: @falls + 1 }
+}
+
+fn Lizard.load(self, rival: Lizard) -> Load {
+  if @is_down() { return :sprawling }
+  if balance.lifted_count(@stance.planted) == 3 { return :one_foot }
+  if rival.is_leaning() and not @is_leaning() { :carrying } else { :own_weight }
+}
+
+fn Lizard.can_bear_it(self) -> Bool { @hottest_toe() < toes.unbearable }
+
+fn Lizard.after_heating(self, ground: [SandHeat; 4], load: Load) -> Lizard {
+  require @can_bear_it()
+
+  var heats = @toes
+  for foot, is_planted in @on_sand() {
+    heats[foot] = if is_planted {
+      toes.planted(@toes[foot], ground[foot], load)
+    } else {
+      toes.lifted(@toes[foot])
+    }
+  }
+
+  Lizard { ..self, toes: heats }
+}
+
+// The sand under each foot, at each place where a lizard can stand. No other sand affects a match.
+type Footing { side: Side, heats: [[SandHeat; 4]; sand.max_steps_back + 1] }
+
+fn spot(side: Side, steps_back: StepsBack, foot: Foot) -> balance.Point {
+  Figure { side, steps_back, planted: balance.all_planted }.on_dune(foot.point())
+}
+
+fn Footing.new(side: Side) -> Footing {
+  var footing = Footing { side, heats: [[sand.coolest; 4]; sand.max_steps_back + 1] }
+  for steps_back, edit heats in footing.heats {
+    for foot in Foot.all {
+      heats[Int(foot)] = sand.at_start(spot(side, steps_back, foot))
+    }
+  }
+
+  footing
+}
+
+fn Footing.pass_minute(edit self, minute: Minute, figures: [Figure]) {
+  for steps_back in 0..=sand.max_steps_back {
+    for foot in Foot.all {
+      edit heat = @heats[steps_back][Int(foot)]
+      heat = sand.after_minute(heat, spot(@side, steps_back, foot), minute, figures)
+    }
+  }
+}
+
+pub fn Frame.is_over(self) -> Bool {
+  @minute == sand.noon or not @west.can_bear_it() or not @east.can_bear_it()
+}
+
+// Whether a lizard's minute followed the laws of balance, given where both lizards ended up.
+spec fn is_true_to_balance(before: Lizard, move: Move, after: Lizard, rival: Lizard) -> Bool {
+  if 0 < before.minutes_down < fall_minutes { return after.is_down() and not after.just_toppled() }
+
+  has_prop = after.steps_back == 0 and rival.steps_back == 0 and not rival.is_down()
+  posture: Posture = if move.motion is not :lean {
+    :upright
+  } else if has_prop {
+    :leaning_on_rival
+  } else {
+    :leaning_on_air
+  }
+
+  after.is_down() == Stance { planted: move.planted, posture }.topples()
+}
+
+spec fn is_true_to_heat(before: Lizard, after: Lizard) -> Bool {
+  every foot in 0..4 {
+    if after.is_down() or after.stance.planted[foot] {
+      after.toes[foot] > before.toes[foot]
+    } else {
+      after.toes[foot] < before.toes[foot] or after.toes[foot] == toes.breeze
+    }
+  }
+}
+
+fn Frame.next(
+  self,
+  moves: (Move, Move),
+  edit west_sand: Footing,
+  edit east_sand: Footing,
+) -> Frame {
+  require not @is_over()
+  claim result.minute == @minute + 1
+  claim is_true_to_balance(@west, moves.0, result.west, result.east)
+  claim is_true_to_balance(@east, moves.1, result.east, result.west)
+  claim is_true_to_heat(@west, result.west) and is_true_to_heat(@east, result.east)
+
+  moved = (@west.after_move(moves.0), @east.after_move(moves.1))
+  west = moved.0.after_balancing(moved.1)
+  east = moved.1.after_balancing(moved.0)
+
+  minute = @minute + 1
+  figures = [west.figure(), east.figure()]
+  west_sand.pass_minute(minute, figures)
+  east_sand.pass_minute(minute, figures)
+  Frame {
+    minute,
+    west: west.after_heating(west_sand.heats[west.steps_back], west.load(east)),
+    east: east.after_heating(east_sand.heats[east.steps_back], east.load(west)),
+  }
+}
+
+// Returns a frame for the start and one for each minute. Somebody dives at the end of the last.
+pub fn play(west: Rule, east: Rule) -> List<Frame> {
+  claim result.size >= 2
+  claim every minute, frame in result {
+    frame.minute == minute and frame.is_over() == (minute == result.size - 1)
+  }
+
+  var west_sand = Footing(:west), east_sand = Footing(:east)
+  var frame = Frame { minute: 0, west: Lizard { side: :west }, east: Lizard { side: :east } }
+  var frames: List<Frame> = [frame]
+  while not frame.is_over() {
+    invariant frames.size == frame.minute + 1 and frames[frame.minute] == frame
+    invariant every minute in 0..frame.minute {
+      frames[minute].minute == minute and not frames[minute].is_over()
+    }
+
+    moves = (frame.choice(:west, west), frame.choice(:east, east))
+    frame = frame.next(moves, edit west_sand, edit east_sand)
+    frames.push(frame)
+  }
+
+  frames
+}
+
+// When a match is over, the lizard with the hotter toe is the first under the sand. Returns none
+// for a dead heat, in which they dive together.
+pub fn Frame.winner(self) -> Side? {
+  claim (result is none) == (@margin() == 0)
+
+  // A lizard that can still bear the heat never loses to one that can't.
+  claim if @west.can_bear_it() and not @east.can_bear_it() { result == Side.west }
+  claim if @east.can_bear_it() and not @west.can_bear_it() { result == Side.east }
+  claim if result is some(side) {
+    @lizard(side).hottest_toe() < @lizard(side.other()).hottest_toe()
+  }
+
+  lead = @east.hottest_toe() - @west.hottest_toe()
+  if lead > 0 { :west } else if lead < 0 { :east } else { none }
+}
+
+pub fn Frame.margin(self) -> Int { (@east.hottest_toe() - @west.hottest_toe()).abs() }

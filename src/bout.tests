@@ -1,0 +1,84 @@
+import ./entries
+
+fn play_out(west: Str, east: Str) -> List<Frame> {
+  field = entries.parse("West: {west}\nEast: {east}")
+  play(field[0].rule, field[1].rule)
+}
+
+fn ending(west: Str, east: Str) -> Frame { play_out(west, east).last() else panic("no frames") }
+
+const dancer = "swap diagonals"
+const leaner = "lean if touching; step closer; lift the hottest"
+
+test "footwork outlasts standing still, from either side" {
+  expect ending(dancer, "plant all").winner() == Side.west
+  expect ending("plant all", dancer).winner() == Side.east
+}
+
+test "two lizards that lean together stand on one foot each, and outlast two that don't" {
+  frames = play_out(leaner, leaner)
+  side = each(Side.all)
+  for frame in frames[3..] {
+    lizard = frame.lizard(side)
+    expect lizard.is_leaning() and lizard.falls == 0
+    expect balance.lifted_count(lizard.on_sand()) == 3
+  }
+
+  expect frames.size > play_out(dancer, dancer).size + 15
+}
+
+test "a leaner topples in the minute that its rival steps aside, and is up three minutes later" {
+  frames = play_out(leaner, "step aside if leaned on; step closer; swap diagonals")
+  expect frames[3].west.is_leaning() and frames[3].east.steps_back == 0
+  expect frames[4].east.steps_back == 1 and frames[4].west.stance.posture == :leaning_on_air
+  expect frames[3..8].map(frame => frame.west.minutes_down) == [0, 1, 2, 3, 0]
+  expect frames[7].west.falls == 1 and frames[7].east.falls == 0
+}
+
+test "a lizard that topples by itself brings down the one that leans on it" {
+  frames = play_out(leaner, "lift the hottest 4 if leaned on; step closer; swap diagonals")
+  expect frames[4].west.just_toppled() and frames[4].east.just_toppled()
+}
+
+test "carrying a leaner is hot work" {
+  bearer = "step closer; swap diagonals"
+  expect play_out(leaner, bearer)[30].east.hottest_toe()
+    > play_out(bearer, bearer)[30].east.hottest_toe() + 50
+}
+
+test "the rival's shade helps, and only the west side can have it" {
+  closer = "step closer; swap diagonals"
+  frames = play_out(closer, closer)
+  expect frames[40].senses(:west).is_shaded and not frames[40].senses(:east).is_shaded
+  expect frames[50].west.hottest_toe() + 30
+    < play_out(closer, "step aside; swap diagonals")[50].west.hottest_toe()
+}
+
+test "what each side senses as a leaner is dropped" {
+  frames = play_out(leaner, "step aside if leaned on; step closer; lift near front and far back")
+  leaning = frames[3].senses(:west)
+  bearing = frames[3].senses(:east)
+  expect leaning.is_leaning and not leaning.is_leaned_on and leaning.rival_lifts == 2
+  expect bearing.is_leaned_on and not bearing.is_leaning and bearing.rival_lifts == 3
+  expect frames[4].senses(:east) == Senses {
+    toes: frames[4].east.toes,
+    planted: [true, false, true, false],
+    minutes_held: 4,
+    is_leaning: false,
+    is_leaned_on: false,
+    is_shaded: false,
+    gap: 1,
+    sun_degrees: 61,
+    falls: 0,
+    rival_falls: 1,
+    rival_lifts: 0,
+    is_rival_down: true,
+  }
+}
+
+test "any two rules play to a finish, and each fall is counted" (west: Rule, east: Rule) {
+  frames = play(west, east)
+  last = frames[frames.size - 1]
+  expect last.west.falls == frames.count(frame => frame.west.just_toppled())
+  expect last.east.falls == frames.count(frame => frame.east.just_toppled())
+}
