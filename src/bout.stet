@@ -264,3 +264,11 @@ pub fn Frame.winner(self) -> Side? {
 }
 
 pub fn Frame.margin(self) -> Int { (@east.hottest_toe() - @west.hottest_toe()).abs() }
+
+// Whether the lizard on this side was being leaned on, and dropped its rival by stepping aside.
+pub fn is_betrayal(before: Frame, after: Frame, side: Side) -> Bool {
+  before.lizard(side.other()).is_leaning()
+    and after.lizard(side).steps_back > 0
+    and after.lizard(side.other()).just_toppled()
+    and after.lizard(side.other()).stance.posture is :leaning_on_air
+}

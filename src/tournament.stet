@@ -1,0 +1,155 @@
+// Plays every pairing from both sides, and works out the standings.
+import ./bout { Frame }
+import ./entries { Entrant }
+import ./sand { Minute, Side }
+
+pub type Field = List<Entrant> where it.size >= 2
+
+// One lizard's part in a match. `entrant` is its position in the field.
+pub data Showing { entrant: Size, falls: Int, betrayals: Int }
+
+pub data Result { west: Showing, east: Showing, winner: Side?, minutes: Minute, margin: Int }
+
+pub fn Result.showing(self, side: Side) -> Showing {
+  if side is :west { @west } else { @east }
+}
+
+fn showing(entrant: Size, side: Side, frames: [Frame]) -> Showing {
+  var betrayals = 0
+  for minute in 1..frames.size {
+    if bout.is_betrayal(frames[minute - 1], frames[minute], side) { betrayals += 1 }
+  }
+
+  Showing { entrant, falls: frames[frames.size - 1].lizard(side).falls, betrayals }
+}
+
+fn result_of(west: Size, east: Size, frames: [Frame]) -> Result {
+  last = frames[frames.size - 1]
+  Result {
+    west: showing(west, :west, frames),
+    east: showing(east, :east, frames),
+    winner: last.winner(),
+    minutes: last.minute,
+    margin: last.margin(),
+  }
+}
+
+fn play_match(field: [Entrant], west: Size, east: Size) -> Result {
+  claim result.west.entrant == west and result.east.entrant == east
+
+  result_of(west, east, bout.play(field[west].rule, field[east].rule))
+}
+
+// Returns who takes the west side, and who the east, in each match.
+fn fixtures(count: Size) -> List<(Size, Size)> {
+  claim every west: Size, east: Size {
+    result.count(pair => pair == (west, east))
+      == if west < count and east < count and west != east { 1 } else { 0 }
+  }
+
+  var pairs = List<(Size, Size)>()
+  for west in 0..count {
+    invariant every w: Size, e: Size {
+      pairs.count(pair => pair == (w, e)) == if w < west and e < count and w != e { 1 } else { 0 }
+    }
+
+    for east in 0..count {
+      invariant every w: Size, e: Size {
+        pairs.count(pair => pair == (w, e))
+          == if (w < west and e < count or w == west and e < east) and w != e { 1 } else { 0 }
+      }
+
+      if west != east { pairs.push((west, east)) }
+    }
+  }
+
+  pairs
+}
+
+// Of two matches that are equally close, the longer is chosen, and then the earlier.
+fn closest_of(results: [Result]) -> Result {
+  require not results.is_empty()
+  claim results.has(result) and every other in results { result.margin <= other.margin }
+
+  results.min_by(each => (each.margin, -each.minutes)) else panic("there's a result")
+}
+
+pub data Standing {
+  entrant: Size,
+  rank: Int = 1,
+  won: Int = 0,
+  drawn: Int = 0,
+  lost: Int = 0,
+  // The margins of its wins, less those of its losses.
+  heat_difference: Int = 0,
+  falls: Int = 0,
+  betrayals: Int = 0,
+}
+
+pub fn Standing.points(self) -> Int { 2 * @won + @drawn }
+fn Standing.merit(self) -> (Int, Int) { (@points(), @heat_difference) }
+
+fn Standing.record(edit self, result: Result, side: Side) {
+  if result.winner is none {
+    @drawn += 1
+  } else if result.winner == side {
+    @won += 1
+    @heat_difference += result.margin
+  } else {
+    @lost += 1
+    @heat_difference -= result.margin
+  }
+
+  @falls += result.showing(side).falls
+  @betrayals += result.showing(side).betrayals
+}
+
+// Lizards that are level on points and heat difference share a rank.
+fn standings_of(count: Size, results: [Result]) -> List<Standing> {
+  var rows = List.filled_by(count, entrant => Standing { entrant })
+  for result in results {
+    for side in Side.all { rows[result.showing(side).entrant].record(result, side) }
+  }
+
+  rows.sort_by(row => (-row.points(), -row.heat_difference))
+  for place in 1..rows.size {
+    is_level = rows[place].merit() == rows[place - 1].merit()
+    rows[place].rank = if is_level { rows[place - 1].rank } else { place + 1 }
+  }
+
+  rows
+}
+
+pub type Tournament {
+  pub readonly field: List<Entrant>,
+  pub readonly results: List<Result>,
+  pub readonly standings: List<Standing>,
+  pub readonly closest: Result,
+  pub readonly replay: List<Frame>,
+}
+
+pub fn play(field: Field) -> Tournament {
+  claim every west: Size, east: Size {
+    result.results.count(each => each.west.entrant == west and each.east.entrant == east)
+      == if west < field.size and east < field.size and west != east { 1 } else { 0 }
+  }
+
+  claim every other in result.results { result.closest.margin <= other.margin }
+  claim result.results.has(result.closest)
+  claim result.replay
+    == bout.play(field[result.closest.west.entrant].rule, field[result.closest.east.entrant].rule)
+  claim result.closest
+    == result_of(result.closest.west.entrant, result.closest.east.entrant, result.replay)
+
+  results = fixtures(field.size).map(((west, east)) => play_match(field, west, east))
+  closest = closest_of(results)
+
+  // Nothing in a match is left to chance, so its frames needn't be kept until they're wanted.
+  replay = bout.play(field[closest.west.entrant].rule, field[closest.east.entrant].rule)
+  Tournament { field, standings: standings_of(field.size, results), results, closest, replay }
+}
+
+pub fn Tournament.name(self, entrant: Size) -> Str { @field[entrant].name }
+
+// Returns the name of the lizard on one side of the replay.
+pub fn Tournament.replayed(self, side: Side) -> Str { @name(@closest.showing(side).entrant) }
