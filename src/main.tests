@@ -38,3 +38,10 @@ test "a field that can't play is refused" with scenarios {
     expect run_command("bad") == refusal(1, "bad:2: expected a name, a colon and a rule")
   })
 }
+
+// The roster is chosen for a good replay, which a change to the sand or the toes could spoil.
+test "the house roster's closest match is won by a betrayal" {
+  played = tournament.play(entries.parse(roster))
+  expect played.replayed(:west) == "Fair Play Freda" and played.replayed(:east) == "Brutus"
+  expect played.closest.winner is some(:east) and played.closest.east.betrayals == 1
+}

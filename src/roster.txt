@@ -6,4 +6,4 @@ Fair Play Freda: lean if leaned on; step closer; lift the hottest
 Trusting Tom: lean if touching; step closer; lift the hottest
 Old Grudge: lean if touching and falls below 1; step closer; lift the hottest
 Slippery Sid: step aside if leaned on; step closer; swap diagonals
-Brutus: step aside if leaned on and heat above 42; lean if touching; step closer; lift the hottest
+Brutus: step aside if leaned on and heat above 44; lean if touching; step closer; lift the hottest

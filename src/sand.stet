@@ -7,7 +7,7 @@ pub const noon = 120
 pub type Minute = Int where 0 <= it <= noon
 
 pub const coolest = 4600
-pub const hottest = 8800
+pub const hottest = 8900
 pub type SandHeat = Int where coolest <= it <= hottest
 
 pub table Side | sign: Int {
@@ -63,7 +63,7 @@ fn zigzag(n: Int, period: Int) -> Int { (n.floor_mod(period) - period / 2).abs()
 // but the east face is tilted toward the sun.
 fn openness(point: Point) -> Int {
   ripple = zigzag(point.y + zigzag(point.x.abs() + 6, 56) / 3, 16)
-  88 + 5 * ripple / 2 + if point.x > 0 { 6 } else { 0 }
+  88 + 5 * ripple / 2 + if point.x > 0 { 10 } else { 0 }
 }
 
 fn heat_at(percent: Int, minute: Minute) -> SandHeat {
