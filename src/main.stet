@@ -2,19 +2,23 @@ import cli
 import io
 import system
 import ./entries { Entrant }
+import ./page
 import ./standings
 import ./tournament { Field }
 
 const roster: Str = embed "roster.txt"
+const default_page: Literal = "sports-page.svg"
 
-// Plays the Noon Dune Championship. Each FORM enters more lizards, one on a line, as in
+// Plays the Noon Dune Championship, prints the standings and saves the sports page.
+// Each FORM enters more lizards, one on a line, as in
 // "Gus: lean if leaned on; step closer; lift the hottest".
 data Options {
   forms: List<cli.File>,
+  out: cli.File?,   // where to save the page (default: sports-page.svg)
   no_roster: Bool,  // leave out the house lizards
 }
 
-Options is cli.Cli { forms as "FORM" }
+Options is cli.Cli { forms as "FORM", out as "-o --out" }
 
 type Failure { exit_code: u8, message: Text }
 
@@ -34,9 +38,26 @@ fn read_field(options: Options) -> Field {
   Field.of(field) else fail Failure { exit_code: 1, message: "it takes at least two lizards" }
 }
 
+fn save_page(options: Options, svg: Str) {
+  path: Path = options.out?.path() else "{default_page}"
+  for form in options.forms {
+    if io.is_same_file(form.path(), path) {
+      fail Failure { exit_code: 2, message: "the page would overwrite {form.text()}" }
+    }
+  }
+
+  io.save(path, svg)
+}
+
 fn run(options: Options) {
   played = tournament.play(read_field(options))
-  io.with_stdout(add => add(standings.as_text(played))) catch e {
+  save_page(options, page.render(played)) catch io.Error(e) {
+    fail Failure { exit_code: 3, message: "the page wasn't saved: {e}" }
+  }
+
+  saved_as = options.out?.text() else default_page
+  summary = "{standings.as_text(played)}\nOpen {saved_as} in a browser for the replay.\n"
+  io.with_stdout(add => add(summary)) catch e {
     fail Failure { exit_code: 3, message: "the standings weren't printed: {e}" }
   }
 }

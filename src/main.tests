@@ -1,5 +1,5 @@
 // These tests run the real main on a simulated machine.
-import server/scenarios { CommandResult, run_command, write_file }
+import server/scenarios { CommandResult, read_file, run_command, write_file }
 
 const duel = "Rock: plant all\nDancer: swap diagonals\n"
 
@@ -24,8 +24,21 @@ test "the house roster plays, with any lizards that are entered" with scenarios 
 test "a field of one's own" with scenarios {
   with_tool(() => {
     rows = run_command("--no-roster duel").stdout.lines().map(line => line.words().list().join(" "))
-    expect rows.size == 3
+    expect rows[3..] == ["", "Open sports-page.svg in a browser for the replay."]
     expect rows[1].starts_with("1 Dancer 2 2 0 0 4 +") and rows[2].starts_with("2 Rock 2 0 0 2 0 -")
+  })
+}
+
+test "the page is saved where it's asked for, but never over a form" with scenarios {
+  with_tool(() => {
+    expect run_command("--no-roster duel -o mine.svg").exit_code == 0
+    expect read_file("sports-page.svg") is none
+    expect run_command("--no-roster duel").exit_code == 0
+    expect read_file("sports-page.svg") is some(svg) and svg.starts_with("<svg")
+    expect read_file("sports-page.svg") == read_file("mine.svg")
+    expect run_command("--no-roster duel -o ./duel") == refusal(2, "the page would overwrite duel")
+    expect read_file("duel") == duel
+    expect run_command("--no-roster duel -o nowhere/page.svg").exit_code == 3
   })
 }
 

@@ -1,0 +1,52 @@
+// Lays out the sports page, as one SVG picture.
+import markup
+import ./tables
+import ./tournament { Tournament }
+import ./typeset { Column, Font }
+
+const margin = 40
+const text_width = 1120
+
+fn masthead(played: Tournament) -> Column {
+  var column = Column { width: text_width }
+  ear = Font { size: 15, face: :italic }
+  column.draw(ear.line("“All the news that’s", 0, 36, 200))
+  column.draw(ear.line("too hot to stand on”", 0, 54, 200))
+  column.draw(ear.line("Weather: yes.", text_width, 36, 200, :end))
+  column.draw(ear.line("Price: one beetle.", text_width, 54, 200, :end))
+  column.add_paragraph(Font { size: 62, face: :bold }, "The Daily Sandpaper", :centered)
+  column.skip(4)
+  column.add_rule(3)
+
+  y = column.height + 19
+  label = Font { size: 14, face: :bold }
+  totals = "{played.field.size.with_commas()} LIZARDS · {played.results.size.with_commas()} MATCHES"
+  column.draw(Font { ..label, color: typeset.red }.line("SPORT", 0, y, 300))
+  column.draw(label.line("THE NOON DUNE CHAMPIONSHIP", text_width / 2, y, 400, :middle))
+  column.draw(label.line(totals, text_width, y, 300, :end))
+  column.skip(28)
+  column.add_rule(1)
+  column
+}
+
+pub fn render(played: Tournament) -> Text {
+  var body = Column { width: text_width }
+  body.add(masthead(played))
+  body.skip(18)
+  body.add(tables.league(played, text_width))
+  body.skip(22)
+  body.add(tables.results(played, text_width))
+
+  width = text_width + 2 * margin
+  height = body.height + 2 * margin
+  document: Html = """
+    <svg xmlns='http://www.w3.org/2000/svg' viewBox='0 0 {width} {height}' width='{width}' height='{height}' font-family='Times New Roman, Times, Liberation Serif, serif'>
+    <title>The Noon Dune Championship</title>
+    <rect width='{width}' height='{height}' fill='{typeset.paper}'/>
+    <g transform='translate({margin} {margin / 2})'>
+    {body.parts}</g>
+    </svg>
+
+    """
+  document.xml()
+}

@@ -1,0 +1,122 @@
+// Sets type in SVG, which has no line breaking of its own. Lengths are in pixels.
+import markup
+import unicode
+import unicode/wrapping
+
+pub const paper: Literal = "#f4ecd8"
+pub const ink: Literal = "#1c1813"
+pub const red: Literal = "#b5261e"
+
+// `percent` is how wide the face is beside the roman.
+pub table Face | weight: Literal | style: Literal | percent: Int {
+  roman        | "normal"        | "normal"       | 100
+  italic       | "normal"        | "italic"       | 98
+  bold         | "bold"          | "normal"       | 107
+}
+
+pub type Anchor = start | middle | end
+
+pub data Font { size: Int, face: Face = :roman, color: Literal = ink }
+
+// Roughly a character's width in Times, in thousandths of the font's size.
+fn char_width(c: Char) -> Int {
+  match c {
+    ' ' | '.' | ',' | '·' => 250
+    'i' | 'j' | 'l' | 't' | ':' | ';' | '/' => 278
+    'f' | 'r' | 'I' | '-' | '!' | '(' | ')' | '\'' | '’' => 333
+    's' | 'J' | '°' => 390
+    'a' | 'c' | 'e' | 'z' | '?' | '“' | '”' => 444
+    'F' | 'P' | 'S' | '+' => 556
+    'E' | 'L' | 'T' | 'Z' => 611
+    'm' | 'w' | '&' => 760
+    'M' | 'W' | '@' | '%' => 915
+    'A'..='Z' => 710
+    ' '..='~' => 500
+    else => 560 * unicode.char_width(c)
+  }
+}
+
+pub fn Font.width(self, text: Str) -> F64 {
+  F64(text.char_list().sum(c => char_width(c)) * @size * @face.percent) / 100_000.0
+}
+
+pub fn Font.leading(self) -> Int { @size * 5 / 4 }
+
+// Sets one line, and squeezes it if it's wider than `room`. `y` is its baseline.
+pub fn Font.line(self, text: Str, x: Int, y: Int, room: Int, anchor: Anchor = :start) -> Html {
+  @text_element("{text}", x, y, anchor, if @width(text) > F64(room) { room } else { none })
+}
+
+fn Font.text_element(self, content: Html, x: Int, y: Int, anchor: Anchor, length: Int?) -> Html {
+  fit: Literal? = if length is none { none } else { "spacingAndGlyphs" }
+  "<text x='{x}' y='{y}' font-size='{@size}' font-weight='{@face.weight}' font-style='{@face.style}' fill='{@color}' text-anchor='{anchor.name}' textLength='{length}' lengthAdjust='{fit}'>{content}</text>\n"
+}
+
+// The spaces take up the slack, and `textLength` corrects whatever the estimate got wrong.
+fn Font.justified(self, text: Str, y: Int, room: Int) -> Html {
+  gaps = text.count(" ")
+  slack = F64(room) - @width(text)
+  if gaps == 0 or slack < 0.0 or slack > F64(gaps * @size) { return @line(text, 0, y, room) }
+
+  extra = (slack / F64(gaps)).to_fixed(1)
+  var words = List<Html>()
+  for word in text.split(' ') {
+    words.push(if words.is_empty() { "{word}" } else { " <tspan dx='{extra}'>{word}</tspan>" })
+  }
+
+  @text_element("{words}", 0, y, :start, room)
+}
+
+pub fn Font.wrap(self, text: Str, room: Int) -> List<Text> {
+  wrapping.at_spaces(text, F64(room), words => @width(words))
+}
+
+pub type Alignment = left | centered | justified
+
+// Something `width` wide that's filled from the top down.
+pub data Column { width: Int, height: Int = 0, parts: List<Html> = [] }
+
+pub fn Column.skip(edit self, pixels: Int) { @height += pixels }
+
+pub fn Column.draw(edit self, take part: Html) { @parts.push(part) }
+
+// Draws another column at the current height, without moving down.
+pub fn Column.place(edit self, other: Column, x: Int) {
+  @draw("<g transform='translate({x} {@height})'>\n{other.parts}</g>\n")
+}
+
+pub fn Column.add(edit self, other: Column) {
+  @place(other, 0)
+  @skip(other.height)
+}
+
+pub fn Column.add_rule(edit self, thickness: Int) {
+  @draw("<rect y='{@height}' width='{@width}' height='{thickness}' fill='{ink}'/>\n")
+  @skip(thickness)
+}
+
+pub fn Column.add_paragraph(edit self, font: Font, text: Str, alignment: Alignment = :left) {
+  rows = font.wrap(text, @width)
+  for index, row in rows {
+    y = @height + font.size
+    @draw(match alignment {
+      :centered => font.line(row, @width / 2, y, @width, :middle)
+      :justified if index < rows.size - 1 => font.justified(row, y, @width)
+      :justified | :left => font.line(row, 0, y, @width)
+    })
+
+    @skip(font.leading())
+  }
+}
+
+test "a paragraph wraps, and only its last line is left ragged" {
+  var column = Column { width: 200 }
+  column.add_paragraph(Font { size: 16 }, "The sand was hot. ".repeat(4), :justified)
+  expect column.height == 60
+  expect column.parts.map(part => part.text().contains("textLength='200'")) == [true, true, false]
+}
+
+test "a word that's too wide is squeezed, and markup in it is escaped" {
+  line = Font { size: 16 }.line("<script>Maximilian", 0, 0, 50)
+  expect line.text().contains("textLength='50'") and line.text().contains("&lt;script")
+}
