@@ -1,0 +1,148 @@
+// Finds the incidents in a match that deserve a caption, and words them.
+import ./balance { Foot }
+import ./bout { Frame, Lizard }
+import ./sand { Side }
+import ./toes { degrees }
+import ./tournament { Tournament }
+
+// Each Side is that of the lizard who does the thing.
+pub type Incident =
+  | start
+  | finds_shade
+  | loses_shade
+  | leans(Side)
+  | both_lean
+  | feels_heat(mark: Int)
+  | betrays(Side)
+  | betrays_fatally(Side)
+  | leans_on_air(Side)
+  | overbalances(Side)
+  | finish
+
+// A betrayal any longer than this before the end isn't blamed for it.
+const fatal_minutes = 10
+
+// Returns the minute of the winner's last betrayal, if the loser never recovered from it.
+pub fn fatal_betrayal(frames: [Frame]) -> Size? {
+  require not frames.is_empty()
+  claim if result is some(minute) {
+    0 < minute < frames.size
+      and frames[frames.size - 1].winner() is some(winner)
+      and bout.is_betrayal(frames[minute - 1], frames[minute], winner)
+  }
+
+  end = frames.size - 1
+  winner = try frames[end].winner()
+  for minute in reverse max(end - fatal_minutes, 1)..frames.size {
+    if not bout.is_betrayal(frames[minute - 1], frames[minute], winner) { continue }
+    before = frames[minute - 1].lizard(winner.other()).hottest_toe()
+    recovers = frames[minute..].any(frame => frame.lizard(winner.other()).hottest_toe() <= before)
+    return if recovers { none } else { minute }
+  }
+
+  none
+}
+
+fn falls_in(frames: [Frame], minute: Size) -> List<Incident> {
+  frame = frames[minute]
+  Side.all.filter(side => frame.lizard(side).just_toppled()).map(side => {
+    if not bout.is_betrayal(frames[minute - 1], frame, side.other()) {
+      is_on_air = frame.lizard(side).stance.posture is :leaning_on_air
+      if is_on_air { Incident.leans_on_air(side) } else { Incident.overbalances(side) }
+    } else if fatal_betrayal(frames) == minute {
+      Incident.betrays_fatally(side.other())
+    } else {
+      Incident.betrays(side.other())
+    }
+  })
+}
+
+const heat_marks = [3600, 4000, 4300]
+
+// These are news only the first time that they're true.
+fn states_in(before: Frame, frame: Frame) -> List<Incident> {
+  var states = List<Incident>()
+  leaners = Side.all.filter(side => frame.lizard(side).is_leaning())
+  if leaners.size == 2 { states.push(:both_lean) }
+  if leaners is [side] { states.push(:leans(side)) }
+  if frame.is_in_rivals_shade(:west) {
+    states.push(:finds_shade)
+  } else if before.is_in_rivals_shade(:west) {
+    states.push(:loses_shade)
+  }
+
+  for mark in heat_marks {
+    if frame.lizard(hotter_side(frame)).hottest_toe() >= mark { states.push(:feels_heat(mark)) }
+  }
+
+  states
+}
+
+fn hotter_side(frame: Frame) -> Side {
+  if frame.winner() is some(:west) { :east } else { :west }
+}
+
+// Returns a list for each frame. Every fall is in it, and lesser news only in a quiet minute.
+pub fn by_minute(frames: [Frame]) -> List<List<Incident>> {
+  var all: List<List<Incident>> = [[:start]], seen = List<Incident>()
+  for minute in 1..frames.size {
+    var now = falls_in(frames, minute)
+    if minute == frames.size - 1 { now.push(:finish) }
+    for state in states_in(frames[minute - 1], frames[minute]) {
+      if now.is_empty() and not seen.has(state) { now.push(state) }
+      seen.push_unique(state)
+    }
+
+    all.push(now)
+  }
+
+  all
+}
+
+fn hottest_foot(lizard: Lizard) -> Text {
+  foot = Foot.all.max_by(foot => lizard.toes[Int(foot)]) else panic("it has feet")
+  "{foot.label} foot at {degrees(lizard.hottest_toe())}"
+}
+
+fn finish_caption(played: Tournament, frame: Frame) -> Text {
+  winner = frame.winner()
+    else return "A dead heat! Both dive together, each with a foot at {degrees(frame.west.hottest_toe())}."
+
+  loser = frame.lizard(winner.other())
+  "{played.replayed(loser.side)} dives, the {hottest_foot(loser)}. {played.replayed(winner)} wins by {degrees(frame.margin())}."
+}
+
+pub fn caption(played: Tournament, minute: Size, incident: Incident) -> Text {
+  frame = played.replay[minute]
+  west = played.replayed(:west)
+  east = played.replayed(:east)
+  match incident {
+    :start => "Ten o’clock. {west} takes the west side and {east} the east, with every toe cool."
+    :finds_shade => "{west} has a foot in the shade of {east}. Being cooler, it prints paler."
+    :loses_shade => "The shadow of {east} slips off {west}. No more free shade."
+    :leans(side) =>
+      "{played.replayed(side)} leans on {played.replayed(side.other())}, who takes the weight."
+    :both_lean => "Now each leans on the other. Either could end this with a single step."
+    :feels_heat(mark) => {
+      side = hotter_side(frame)
+      remark = match heat_marks.find(mark) {
+        some(0) => "is warming up"
+        some(1) => "is pretending not to notice"
+        else => "has started looking at the sand"
+      }
+
+      "{played.replayed(side)} {remark}, the {hottest_foot(frame.lizard(side))}."
+    }
+    :betrays(side) => "Betrayal! {played.replayed(side)} steps aside, and down goes {played.replayed(side.other())}."
+    :betrays_fatally(side) => {
+      victim = played.replay[minute - 1].lizard(side.other())
+      "THE FATAL BETRAYAL. {played.replayed(side)} steps aside. {played.replayed(victim.side)}, already at {degrees(victim.hottest_toe())}, is left leaning on air and never recovers."
+    }
+    :leans_on_air(side) => "{played.replayed(side)} leans, finds no support, and topples."
+    :overbalances(side) => {
+      lifted = balance.lifted_count(frame.lizard(side).stance.planted)
+      "{played.replayed(side)} lifts {lifted} feet that can’t be spared, and topples unaided."
+    }
+    :finish => finish_caption(played, frame)
+  }
+}
