@@ -1,5 +1,6 @@
 // Lays out the sports page, as one SVG picture.
 import markup
+import ./report
 import ./tables
 import ./tournament { Tournament }
 import ./typeset { Column, Font }
@@ -29,10 +30,28 @@ fn masthead(played: Tournament) -> Column {
   column
 }
 
+fn story(played: Tournament, width: Int) -> Column {
+  var column = Column { width }
+  column.add_paragraph(Font { size: 15, face: :bold }, report.byline)
+  column.skip(5)
+  column.add_rule(1)
+  for paragraph in report.paragraphs(played) {
+    column.skip(10)
+    column.add_paragraph(Font { size: 17 }, paragraph, :justified)
+  }
+
+  column
+}
+
 pub fn render(played: Tournament) -> Text {
   var body = Column { width: text_width }
   body.add(masthead(played))
+  body.skip(4)
+  body.add_paragraph(Font { size: 88, face: :bold }, report.headline(played), :centered)
+  body.add_paragraph(Font { size: 23, face: :italic }, report.subhead(played), :centered)
   body.skip(18)
+  body.add(story(played, text_width))
+  body.skip(22)
   body.add(tables.league(played, text_width))
   body.skip(22)
   body.add(tables.results(played, text_width))

@@ -1,0 +1,119 @@
+// What the correspondent makes of it all.
+import ./incidents
+import ./standings { signed_degrees }
+import ./toes { degrees }
+import ./tournament { Standing, Tournament }
+
+pub const byline = "By Marjorie Skink, under a rock"
+
+fn champions(played: Tournament) -> List<Standing> { played.standings.filter(row => row.rank == 1) }
+
+fn points(row: Standing) -> Text { row.points().with_noun("point", "points") }
+
+pub fn headline(played: Tournament) -> Text {
+  winner = played.closest.winner else return "Dead heat on the dune!"
+  name = played.replayed(winner)
+  if incidents.fatal_betrayal(played.replay) is not none { return "Et tu, {name}?" }
+  if played.closest.margin < 100 { "{name} by a toe!" } else { "{name} keeps cool" }
+}
+
+pub fn subhead(played: Tournament) -> Text {
+  top = champions(played)
+  title = if top is [champion] {
+    "{played.name(champion.entrant)} takes the title with {points(champion)}"
+  } else {
+    "{top.size} lizards share the title"
+  }
+
+  winner = played.closest.winner
+    else return "{played.replayed(:west)} and {played.replayed(:east)} dive as one; {title}"
+
+  "{played.replayed(winner.other())} loses the day’s closest match by {degrees(played.closest.margin)}; {title}"
+}
+
+fn on_the_title(played: Tournament) -> Text {
+  top = champions(played)
+  [champion] = top
+    else return "Nothing could separate {top.size} lizards at the top of the Noon Dune Championship, each on {points(top[0])}. They will share the trophy, which is too hot to hold in any case."
+
+  second = played.standings[1]
+  lead = if champion.points() > second.points() {
+    "{(champion.points() - second.points()).with_noun("point", "points")} clear of {played.name(second.entrant)}"
+  } else {
+    "ahead of {played.name(second.entrant)} only on heat difference, {signed_degrees(champion.heat_difference)} to {signed_degrees(second.heat_difference)}"
+  }
+
+  character = if champion.betrayals > 0 {
+    "The campaign included {champion.betrayals.with_noun("betrayal", "betrayals")}, which the champion prefers to call footwork."
+  } else {
+    "The champion betrayed nobody, and the stewards are looking into it."
+  }
+
+  "{played.name(champion.entrant)} is the Noon Dune champion, winning {champion.won} of {champion.won + champion.drawn + champion.lost} matches to finish {lead}. {character}"
+}
+
+fn on_the_closest_match(played: Tournament) -> Text {
+  closest = played.closest
+  together = played.replay.count(frame => frame.west.is_leaning() and frame.east.is_leaning())
+  one_way = played.replay.count(frame => frame.west.is_leaning() != frame.east.is_leaning())
+  relations = if together > 0 {
+    "propped each other up for {together.with_noun("minute", "minutes")}, like old friends leaving a wedding"
+  } else if one_way > 0 {
+    "had one doing the leaning and the other the work for {one_way.with_noun("minute", "minutes")}"
+  } else {
+    "got no support from each other whatever"
+  }
+
+  opening = "The crowd will remember {played.replayed(:west)} and {played.replayed(:east)}, pictured, who {relations}."
+  winner = closest.winner
+    else return "{opening} In minute {closest.minutes} they dived together, and both claim to have gone second."
+
+  loser = played.replayed(winner.other())
+  turn = if incidents.fatal_betrayal(played.replay) is some(minute) {
+    "Then, in minute {minute}, {played.replayed(winner)} remembered an appointment elsewhere. {loser} hit the sand, and was under it in minute {closest.minutes}"
+  } else {
+    "It was {loser} who dived, in minute {closest.minutes}"
+  }
+
+  "{opening} {turn}, beaten by {degrees(closest.margin)}."
+}
+
+fn on_the_falls(played: Tournament) -> Text {
+  falls = played.standings.sum(row => row.falls)
+  if falls == 0 {
+    return "Nobody fell over all day. Several spectators asked for their beetle back."
+  }
+
+  faller = played.standings.max_by(row => row.falls) else panic("there's a field")
+  traitor = played.standings.max_by(row => row.betrayals) else panic("there's a field")
+  villainy = if traitor.betrayals > 0 {
+    "{played.name(traitor.entrant)}, with {traitor.betrayals.with_noun("betrayal", "betrayals")}, left by a side burrow."
+  } else {
+    "There was not one betrayal to blame."
+  }
+
+  "The day saw {falls.with_noun("fall", "falls")}, {faller.falls} of them by {played.name(faller.entrant)}. {villainy}"
+}
+
+fn on_the_pitch(played: Tournament) -> Text {
+  west_wins = played.results.count(result => result.winner is some(:west))
+  longest = played.results.max_by(result => result.minutes) else panic("there were matches")
+  "The west side, which gets the shade, won {west_wins} of the {played.results.size} matches; this is why we change ends. Nobody stayed out longer than {played.name(longest.west.entrant)} and {played.name(longest.east.entrant)}, at {longest.minutes} minutes."
+}
+
+fn on_last_place(played: Tournament) -> Text? {
+  last = played.standings[played.standings.size - 1]
+  if last.rank == 1 { return none }
+  "{played.name(last.entrant)}, at the bottom on {points(last)}, was not available for comment, or visible."
+}
+
+pub fn paragraphs(played: Tournament) -> List<Text> {
+  var all: List<Text> = [
+    on_the_title(played),
+    on_the_closest_match(played),
+    on_the_falls(played),
+    on_the_pitch(played),
+  ]
+  if on_last_place(played) is some(paragraph) { all.push(paragraph) }
+  all
+}
