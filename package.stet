@@ -5,3 +5,4 @@ limits src/main.stet
   may read args
   may edit $--out, sports-page.svg
   only src/main may use files
+  only src/film may use markup.any_html

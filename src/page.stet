@@ -1,5 +1,6 @@
 // Lays out the sports page, as one SVG picture.
 import markup
+import ./photograph
 import ./report
 import ./tables
 import ./tournament { Tournament }
@@ -7,6 +8,7 @@ import ./typeset { Column, Font }
 
 const margin = 40
 const text_width = 1120
+const gutter = 24
 
 fn masthead(played: Tournament) -> Column {
   var column = Column { width: text_width }
@@ -50,8 +52,11 @@ pub fn render(played: Tournament) -> Text {
   body.add_paragraph(Font { size: 88, face: :bold }, report.headline(played), :centered)
   body.add_paragraph(Font { size: 23, face: :italic }, report.subhead(played), :centered)
   body.skip(18)
-  body.add(story(played, text_width))
-  body.skip(22)
+  picture = photograph.render(played)
+  article = story(played, text_width - picture.width - gutter)
+  body.place(picture, 0)
+  body.place(article, picture.width + gutter)
+  body.skip(max(picture.height, article.height) + 22)
   body.add(tables.league(played, text_width))
   body.skip(22)
   body.add(tables.results(played, text_width))

@@ -1,0 +1,55 @@
+// Prints temperatures as dots: the hotter, the bigger.
+import markup
+import ./balance { Point }
+import ./bout { Frame }
+import ./film { Film, through_dive }
+import ./sand { SandHeat }
+import ./toes { ToeHeat }
+import ./typeset
+
+// The pixels in one of the dune's units, and the part of the dune that's in the photograph.
+pub const zoom = 6
+pub const half_width = 66
+pub const top = 42
+pub const bottom = -50
+
+fn tenths(n: Int) -> Text { "{n / 10}.{n % 10}" }
+
+// These return a diameter in pixels. Toes have their own scale, on which the unbearable is solid.
+pub fn sand_dot(heat: SandHeat) -> Text { tenths(8 + (heat - sand.coolest) / 110 * 2) }
+pub fn toe_dot(heat: ToeHeat) -> Text { tenths(10 + (heat - toes.breeze) / 20) }
+
+// Returns the path for one dot, which is a line of no length with round ends.
+pub fn dot_at(x: Int, y: Int) -> Text { "M{x} {y}h0" }
+
+// Draws dots that all have the same diameter in each shot.
+pub fn dots(film: Film, path: Str, diameters: [Text]) -> Html {
+  "<path d='{path}' stroke='{typeset.ink}' stroke-linecap='round' stroke-width='{diameters[film.still]}'>{film.cut("stroke-width", diameters)}</path>\n"
+}
+
+// Returns the sand's temperature at a point in each frame, by the same steps as in the match.
+pub fn history(point: Point, frames: [Frame]) -> List<SandHeat> {
+  var heat = sand.at_start(point)
+  var heats: List<SandHeat> = [heat]
+  for frame in frames[1..] {
+    heat = sand.after_minute(heat, point, frame.minute, frame.figures())
+    heats.push(heat)
+  }
+
+  heats
+}
+
+// Draws the sand on a diagonal screen, around an origin on the crest. Points whose dots match all
+// through the replay share a path, which keeps the number of animations down.
+pub fn ground(film: Film, frames: [Frame]) -> Html {
+  var paths = Map<List<Text>, Text>()
+  for y in bottom..=top {
+    for x in -half_width..=half_width {
+      if (x + y) % 2 != 0 { continue }
+      diameters = history(Point { x, y }, frames).map(heat => sand_dot(heat))
+      paths.get_or_insert(diameters, "").add(dot_at(x * zoom, -y * zoom))
+    }
+  }
+
+  "{paths.map((diameters, path) => dots(film, path, through_dive(diameters)))}"
+}
