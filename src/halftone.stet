@@ -16,7 +16,7 @@ pub const bottom = -50
 fn tenths(n: Int) -> Text { "{n / 10}.{n % 10}" }
 
 // These return a diameter in pixels. Toes have their own scale, on which the unbearable is solid.
-pub fn sand_dot(heat: SandHeat) -> Text { tenths(8 + (heat - sand.coolest) / 110 * 2) }
+pub fn sand_dot(heat: SandHeat) -> Text { tenths(10 + (heat - sand.coolest) / 143 * 2) }
 pub fn toe_dot(heat: ToeHeat) -> Text { tenths(10 + (heat - toes.breeze) / 20) }
 
 // Returns the path for one dot, which is a line of no length with round ends.
