@@ -29,10 +29,10 @@ pub fn Film.new(frames: [Frame]) -> Film {
     is_slow = minute >= frames.size - slow_minutes
     var length = if is_slow { slow_minute } else { quick_minute }
     shots.push(Shot { start, movement: length * 2 / 3 })
-    if news[minute + 1..].find_where(later => not later.is_empty()) is some(quiet_minutes) {
-      if not now.is_empty() {
-        length = max(length, time_to_read - quiet_minutes * quick_minute)
-      }
+    if not now.is_empty() {
+      later = news[minute + 1..]
+      quiet_minutes = later.find_where(next => not next.is_empty()) else later.size
+      length = max(length, time_to_read - quiet_minutes * quick_minute)
     }
 
     if fatal == minute { length = time_to_gloat }

@@ -31,7 +31,7 @@ test "shots don't overlap, and each caption stays long enough to read" (west: Ru
   frames = bout.play(west, east)
   film = Film(frames)
   expect film.shot_count() == frames.size + 1
-  var ends = film.length, caption_ends = film.length
+  var ends = film.length, caption_ends = film.shots[frames.size].start
   news = incidents.by_minute(frames)
   for index, shot in reverse film.shots {
     expect shot.start + shot.movement < ends

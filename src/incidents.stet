@@ -17,7 +17,6 @@ pub type Incident =
   | betrays_fatally(Side)
   | leans_on_air(Side)
   | overbalances(Side)
-  | finish
 
 // A betrayal any longer than this before the end isn't blamed for it.
 const fatal_minutes = 10
@@ -87,7 +86,6 @@ pub fn by_minute(frames: [Frame]) -> List<List<Incident>> {
   var all: List<List<Incident>> = [[:start]], seen = List<Incident>()
   for minute in 1..frames.size {
     var now = falls_in(frames, minute)
-    if minute == frames.size - 1 { now.push(:finish) }
     for state in states_in(frames[minute - 1], frames[minute]) {
       if now.is_empty() and not seen.has(state) { now.push(state) }
       seen.push_unique(state)
@@ -104,7 +102,7 @@ fn hottest_foot(lizard: Lizard) -> Text {
   "{foot.label} foot at {degrees(lizard.hottest_toe())}"
 }
 
-fn finish_caption(played: Tournament, frame: Frame) -> Text {
+pub fn dive_caption(played: Tournament, frame: Frame) -> Text {
   winner = frame.winner()
     else return "A dead heat! Both dive together, each with a foot at {degrees(frame.west.hottest_toe())}."
 
@@ -143,6 +141,5 @@ pub fn caption(played: Tournament, minute: Size, incident: Incident) -> Text {
       lifted = balance.lifted_count(frame.lizard(side).stance.planted)
       "{played.replayed(side)} lifts {lifted} feet that can’t be spared, and topples unaided."
     }
-    :finish => finish_caption(played, frame)
   }
 }

@@ -32,7 +32,7 @@ test "a fall that's nobody else's doing isn't a betrayal" {
   expect all[1] == [:leans_on_air(:west), :overbalances(:east)]
 }
 
-test "every fall has its incident, between one start and one finish" (west: Rule, east: Rule) {
+test "every fall has its incident, after the start" (west: Rule, east: Rule) {
   frames = bout.play(west, east)
   all = by_minute(frames)
   last = frames[frames.size - 1]
@@ -42,18 +42,17 @@ test "every fall has its incident, between one start and one finish" (west: Rule
 
   expect falls == last.west.falls + last.east.falls
   expect all.size == frames.size and all[0] == [:start]
-  expect all.find_where(now => now.has(:finish)) == frames.size - 1
 }
 
 test "the last caption names the diver, the winner and their figures" {
   played = tournament.play(entries.parse("Rock: plant all\nDancer: swap diagonals"))
   last = played.replay[played.closest.minutes]
   rock = last.lizard(if played.replayed(:west) == "Rock" { :west } else { :east })
-  words = caption(played, last.minute, :finish)
+  words = dive_caption(played, last)
   expect words.starts_with("Rock dives, the ")
   expect words.ends_with(
     " foot at {degrees(rock.hottest_toe())}. Dancer wins by {degrees(played.closest.margin)}."
   )
-  expect finish_caption(played, Frame { ..last, west: rock, east: rock })
+  expect dive_caption(played, Frame { ..last, west: rock, east: rock })
     == "A dead heat! Both dive together, each with a foot at {degrees(rock.hottest_toe())}."
 }

@@ -1,26 +1,165 @@
-// The moving photograph of the closest match.
+// The moving photograph of the closest match, with its scoreboard, captions and key.
+import markup
+import ./balance
+import ./bout { Frame }
+import ./chart
 import ./film { Film }
 import ./halftone { zoom }
+import ./incidents
 import ./portrait
+import ./sand { Side }
+import ./toes
 import ./tournament { Tournament }
-import ./typeset { Column, ink }
+import ./typeset { Column, Font, ink, paper, red }
 
 pub const width = 2 * halftone.half_width * zoom
 const height = (halftone.top - halftone.bottom) * zoom
+const board_height = 50
 
-pub fn render(played: Tournament) -> Column {
-  film = Film(played.replay)
-  west = portrait.draw(film, played.replay, :west)
-  east = portrait.draw(film, played.replay, :east)
-  var column = Column { width }
+fn status(frame: Frame, side: Side) -> Text {
+  lizard = frame.lizard(side)
+  doing = if lizard.is_down() {
+    "toppled"
+  } else if lizard.is_leaning() {
+    "leaning"
+  } else if frame.lizard(side.other()).is_leaning() {
+    "leaned on"
+  } else {
+    "standing"
+  }
+
+  lifted = balance.lifted_count(lizard.on_sand())
+  "{toes.degrees(lizard.hottest_toe())} · {doing} · {lifted.with_noun("foot", "feet")} up"
+}
+
+fn clock(minute: Int) -> Text { "{10 + minute / 60}:{(minute % 60).zero_pad(2)}" }
+
+fn scoreboard(played: Tournament, film: Film) -> Column {
+  var board = Column { width, height: board_height }
+  name = Font { size: 20, face: :bold, color: paper }
+  small = Font { size: 15, color: paper }
+  board.draw("<rect x='-1' width='{width + 2}' height='{board_height}' fill='{ink}'/>")
+  board.draw(name.line("West: {played.replayed(:west)}", 12, 22, 320))
+  board.draw(name.line("East: {played.replayed(:east)}", width - 12, 22, 320, :end))
+  last = played.replay.size - 1
+  for frame in played.replay {
+    readings = [
+      small.line(status(frame, :west), 12, 41, 320),
+      small.line(status(frame, :east), width - 12, 41, 320, :end),
+      name.line(clock(frame.minute), width / 2, 22, 100, :middle),
+      small.line("minute {frame.minute}", width / 2, 41, 100, :middle),
+    ]
+    board.draw(film.shown(shot => min(shot, last) == frame.minute, Html.join(readings)))
+  }
+
+  board
+}
+
+// A word that pops up over a lizard, on the side away from its rival.
+fn exclamation(word: Str, frame: Frame, side: Side) -> Html {
+  x = frame.lizard(side).figure().middle_x() * zoom + side.sign * 92
+  label = Font { size: 26, face: :bold, color: paper }.line(word, 0, 9, 84, :middle)
+  at = "translate({x} -200) rotate({side.sign * 10})"
+  "<g transform='{at}'><rect x='-48' y='-19' width='96' height='38' fill='{red}' stroke='{paper}' stroke-width='3'/>{label}</g>"
+}
+
+fn exclamations(film: Film, frames: [Frame]) -> List<Html> {
+  var all = List<Html>()
+  last = frames[frames.size - 1]
+  for side in Side.all {
+    for frame in frames.filter(frame => frame.lizard(side).just_toppled()) {
+      up_again = min(frame.minute + bout.fall_minutes, frames.size)
+      word = exclamation("FLOP!", frame, side)
+      all.push(film.shown(shot => frame.minute <= shot < up_again, word))
+    }
+
+    if last.winner() != side {
+      all.push(film.shown(shot => shot == frames.size, exclamation("DIVE!", last, side)))
+    }
+  }
+
+  all
+}
+
+fn picture(film: Film, frames: [Frame]) -> Column {
+  west = portrait.draw(film, frames, :west)
+  east = portrait.draw(film, frames, :east)
+  var column = Column { width, height }
   column.draw("""
     <clipPath id='frame'><rect width='{width}' height='{height}'/></clipPath>
     <g clip-path='url(#frame)'><g transform='translate({width / 2} {halftone.top * zoom})'>
-    {halftone.ground(film, played.replay)}
-    {west.0}{east.0}{west.1}{east.1}
+    {halftone.ground(film, frames)}
+    {west.0}{east.0}{west.1}{east.1}{exclamations(film, frames)}
     </g></g>
     <rect width='{width}' height='{height}' fill='none' stroke='{ink}' stroke-width='2'/>
     """)
-  column.skip(height)
+  column
+}
+
+fn add_caption(edit column: Column, film: Film, words: Str, color: Literal, from: Int, until: Int) {
+  var caption = Column { width }
+  caption.add_paragraph(Font { size: 20, face: :bold, color }, words)
+  column.draw(film.shown(shot => from <= shot < until, Html.join(caption.parts)))
+  column.height = max(column.height, caption.height)
+}
+
+// Each caption stays until the next, and there's room for the longest.
+fn captions(played: Tournament, film: Film) -> Column {
+  var column = Column { width }
+  var until = played.replay.size
+  last = played.replay[until - 1]
+  ending = "{last.minute}′ {incidents.dive_caption(played, last)}"
+  add_caption(edit column, film, ending, ink, until, film.shot_count())
+  for minute, news in reverse incidents.by_minute(played.replay) {
+    if news.is_empty() { continue }
+    is_treachery = news.any(incident => incident is :betrays(_) | :betrays_fatally(_))
+    color = if is_treachery { red } else { ink }
+    words = news.map(incident => incidents.caption(played, minute, incident)).join(" ")
+    add_caption(edit column, film, "{minute}′ {words}", color, minute, until)
+    until = minute
+  }
+
+  column
+}
+
+fn key() -> Column {
+  var column = Column { width }
+  font = Font { size: 14, face: :italic }
+  var x = 0
+  for (title, heats) in [("Sand", [5000, 6500, 8000]), ("Toes", [3000, 3800, 4500])] {
+    column.draw(Font { size: 14, face: :bold }.line(title, x, 16, 40))
+    x += 42
+    for heat in heats {
+      diameter = if title == "Sand" { halftone.sand_dot(heat) } else { halftone.toe_dot(heat) }
+      patch = [(0, 5), (12, 5), (6, 11), (0, 17), (12, 17)]
+      path = patch.map(((dx, y)) => halftone.dot_at(x + dx, y)).join("")
+      column.draw(
+        "<path d='{path}' stroke='{ink}' stroke-linecap='round' stroke-width='{diameter}'/>"
+      )
+      column.draw(font.line("{heat / 100}°", x + 20, 16, 30))
+      x += 54
+    }
+  }
+
+  legend = "In red: planted feet, the support, and a dot for the weight."
+  column.draw(font.line(legend, width, 16, width - x, :end))
+  column.skip(24)
+  column
+}
+
+pub fn render(played: Tournament) -> Column {
+  film = Film(played.replay)
+  var column = Column { width }
+  column.add(scoreboard(played, film))
+  column.add(picture(film, played.replay))
+  column.skip(8)
+  column.add(captions(played, film))
+  column.skip(8)
+  column.add_rule(1)
+  column.skip(6)
+  column.add(key())
+  column.add_rule(1)
+  column.skip(6)
+  column.add(chart.render(played, film, width))
   column
 }
