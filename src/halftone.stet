@@ -15,9 +15,11 @@ pub const bottom = -50
 
 fn tenths(n: Int) -> Text { "{n / 10}.{n % 10}" }
 
-// These return a diameter in pixels. Toes have their own scale, on which the unbearable is solid.
-pub fn sand_dot(heat: SandHeat) -> Text { tenths(10 + (heat - sand.coolest) / 143 * 2) }
-pub fn toe_dot(heat: ToeHeat) -> Text { tenths(10 + (heat - toes.breeze) / 20) }
+// Returns a diameter in pixels. A dot's area follows the heat, so that prints show even early on.
+pub fn sand_dot(heat: SandHeat) -> Text { tenths(2 * ((heat - sand.coolest) * 3 / 11).isqrt()) }
+
+// Toes have their own scale, which changes most near the end, and on which the unbearable is solid.
+pub fn toe_dot(heat: ToeHeat) -> Text { tenths(15 + (heat - toes.breeze).pow(2) / 32_000) }
 
 // Returns the path for one dot, which is a line of no length with round ends.
 pub fn dot_at(x: Int, y: Int) -> Text { "M{x} {y}h0" }

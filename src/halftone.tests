@@ -3,8 +3,8 @@ import ./rule { Rule }
 import ./sand { Side }
 import ./toes { Load }
 
-expect sand_dot(sand.coolest) == "1.0" and sand_dot(sand.hottest) == "7.0"
-expect toe_dot(toes.breeze) == "1.0" and toe_dot(toes.unbearable) == "8.5"
+expect sand_dot(sand.coolest) == "0.0" and sand_dot(sand.hottest) == "7.0"
+expect toe_dot(toes.breeze) == "1.5" and toe_dot(toes.unbearable) == "8.5"
 
 test "the sand in the photograph is the sand that heated the toes" (west: Rule, east: Rule) {
   frames = bout.play(west, east)

@@ -55,6 +55,6 @@ test "a field that can't play is refused" with scenarios {
 // The roster is chosen for a good replay, which a change to the sand or the toes could spoil.
 test "the house roster's closest match is won by a betrayal" {
   played = tournament.play(entries.parse(roster))
-  expect played.replayed(:west) == "Fair Play Freda" and played.replayed(:east) == "Brutus"
+  expect played.replayed(:west) == "Trusting Tom" and played.replayed(:east) == "Brutus"
   expect played.closest.winner is some(:east) and played.closest.east.betrayals == 1
 }

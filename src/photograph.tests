@@ -3,7 +3,7 @@ import ./entries
 
 fn treachery() -> Tournament {
   tournament.play(entries.parse("""
-    Freda: lean if leaned on; step closer; lift the hottest
+    Tom: lean if touching; step closer; lift the hottest
     Brutus: step aside if leaned on and heat above 44; lean if touching; step closer; lift the hottest
     """))
 }
@@ -58,13 +58,14 @@ test "the betrayal's caption is up in the minute of the betrayal, and not before
   }
 
   expect sightings > 0
-  expect seen_at(column, 0.99)[0].starts_with("{played.closest.minutes}′ Freda dives, ")
+  expect seen_at(column, 0.99)[0].starts_with("{played.closest.minutes}′ Tom dives, ")
 }
 
 test "the scoreboard says what each lizard is doing" {
   frames = treachery().replay
   expect status(frames[0], :west) == "30.00° · standing · 0 feet up"
-  expect status(frames[3], :west).ends_with(" · leaned on · 2 feet up")
+  bearer = Frame { ..frames[3], west: frames[2].west }
+  expect status(bearer, :west).ends_with(" · leaned on · 2 feet up")
   expect status(frames[3], :east).ends_with(" · leaning · 3 feet up")
   expect status(frames[frames.size - 1], :west).ends_with(" · toppled · 0 feet up")
   expect [0, 65, 120].map(minute => clock(minute)) == ["10:00", "11:05", "12:00"]

@@ -4,7 +4,7 @@ fn play_form(form: Str) -> Tournament { tournament.play(entries.parse(form)) }
 
 test "a report of treachery gives the figures of the matches" {
   played = play_form("""
-    Freda: lean if leaned on; step closer; lift the hottest
+    Tom: lean if touching; step closer; lift the hottest
     Brutus: step aside if leaned on and heat above 44; lean if touching; step closer; lift the hottest
     """)
   fall = played.replay.find_where(frame => frame.west.is_down()) else panic("nobody fell")
@@ -12,19 +12,19 @@ test "a report of treachery gives the figures of the matches" {
   longest = max(played.results[0].minutes, played.results[1].minutes)
   expect headline(played) == "Et tu, Brutus?"
   expect subhead(played)
-    == "Freda loses the day’s closest match by {margin}; Brutus takes the title with 4 points"
+    == "Tom loses the day’s closest match by {margin}; Brutus takes the title with 4 points"
 
   text = paragraphs(played).join("\n")
-  expect text.contains("winning 2 of 2 matches to finish 4 points clear of Freda.")
+  expect text.contains("winning 2 of 2 matches to finish 4 points clear of Tom.")
   expect text.contains("The campaign included 1 betrayal,")
 
-  // They meet in minute 2, Brutus leans in minute 3, and Freda leans back from minute 4.
-  expect text.contains("propped each other up for {fall - 4} minutes")
+  // They meet in minute 2, and both lean from minute 3.
+  expect text.contains("propped each other up for {fall - 3} minutes")
   expect text.contains("Then, in minute {fall}, Brutus ")
   expect text.contains("under it in minute {played.replay.size - 1}, beaten by {margin}.")
-  expect text.contains("The day saw 1 fall, 1 of them by Freda. Brutus, with 1 betrayal,")
+  expect text.contains("The day saw 1 fall, 1 of them by Tom. Brutus, with 1 betrayal,")
   expect text.contains("won 1 of the 2 matches") and text.contains("at {longest} minutes.")
-  expect text.contains("Freda, at the bottom on 0 points,")
+  expect text.contains("Tom, at the bottom on 0 points,")
 }
 
 test "a quiet day isn't given a villain, a sole champion or a last place" {

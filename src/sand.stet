@@ -7,7 +7,7 @@ pub const noon = 120
 pub type Minute = Int where 0 <= it <= noon
 
 pub const coolest = 4600
-pub const hottest = 8900
+pub const hottest = 9100
 pub type SandHeat = Int where coolest <= it <= hottest
 
 pub table Side | sign: Int {
@@ -23,7 +23,7 @@ pub fn Side.other(self) -> Side {
 pub const max_steps_back = 3
 pub type StepsBack = Int where 0 <= it <= max_steps_back
 const stride = 10
-const footprint_radius = 4
+const footprint_radius = 5
 
 // All that the sand feels of a lizard.
 pub data Figure { side: Side, steps_back: StepsBack, planted: Planted }
@@ -63,7 +63,7 @@ fn zigzag(n: Int, period: Int) -> Int { (n.floor_mod(period) - period / 2).abs()
 // but the east face is tilted toward the sun.
 fn openness(point: Point) -> Int {
   ripple = zigzag(point.y + zigzag(point.x.abs() + 6, 56) / 3, 16)
-  88 + 5 * ripple / 2 + if point.x > 0 { 10 } else { 0 }
+  88 + 5 * ripple / 2 + if point.x > 0 { 16 } else { 0 }
 }
 
 fn heat_at(percent: Int, minute: Minute) -> SandHeat {
@@ -72,10 +72,14 @@ fn heat_at(percent: Int, minute: Minute) -> SandHeat {
 
 pub fn at_start(point: Point) -> SandHeat { heat_at(openness(point), 0) }
 
-// Sand takes a while to follow the sun, which is why a footprint stays cool and then fades.
+// A foot quickly draws the heat out of the sand under it. The sun is slower to put it back, which
+// is why a footprint lingers and then fades.
 pub fn after_minute(heat: SandHeat, point: Point, minute: Minute, figures: [Figure]) -> SandHeat {
   var percent = openness(point)
   if figures.any(figure => figure.shades(point, minute)) { percent = percent * 2 / 3 }
-  if figures.any(figure => figure.treads_on(point)) { percent /= 5 }
-  heat + (heat_at(percent, minute) - heat) / 6
+  if figures.any(figure => figure.treads_on(point)) {
+    return heat + (heat_at(percent / 5, minute) - heat) / 2
+  }
+
+  heat + (heat_at(percent, minute) - heat) / 7
 }

@@ -13,7 +13,7 @@ pub type ToeHeat = Int where breeze <= it <= sand.hottest
 pub table Load | pressure: Int {
   own_weight   | 4
   carrying     | 5
-  one_foot     | 6
+  one_foot     | 5
   sprawling    | 6
 }
 
@@ -21,7 +21,7 @@ pub fn planted(toe: ToeHeat, ground: SandHeat, load: Load) -> ToeHeat {
   require toe < unbearable
   claim toe < result < ground
 
-  toe + (ground - toe) * load.pressure / 48
+  toe + (ground - toe) * load.pressure / 27
 }
 
 pub fn lifted(toe: ToeHeat) -> ToeHeat {
@@ -43,8 +43,8 @@ pub fn degrees(heat: Int) -> Text {
   "{heat / 100}.{(heat % 100).zero_pad(2)}°"
 }
 
-expect planted(4000, 6400, :own_weight) == 4200
-expect planted(4000, 6400, :carrying) == 4250
-expect planted(4000, 6400, each(:one_foot, :sprawling)) == 4300
+expect planted(4000, 6700, :own_weight) == 4400
+expect planted(4000, 6700, each(:carrying, :one_foot)) == 4500
+expect planted(4000, 6700, :sprawling) == 4600
 expect lifted(4100) == 4000
 expect degrees(4507) == "45.07°" and degrees(3) == "0.03°"
