@@ -1,10 +1,12 @@
 // Lays out the sports page, as one SVG picture.
 import markup
+import ./bout
 import ./photograph
 import ./report
 import ./tables
+import ./toes
 import ./tournament { Tournament }
-import ./typeset { Column, Font }
+import ./typeset { Column, Font, ink, paper }
 
 const margin = 40
 const text_width = 1120
@@ -45,6 +47,30 @@ fn story(played: Tournament, width: Int) -> Column {
   column
 }
 
+const laws: List<Text> = [
+  "Planted feet heat up and lifted feet cool. A lizard dives when a toe reaches {toes.unbearable / 100}°, or at noon. The hotter one goes first, and loses.",
+  "Alone, a lizard can lift two feet. Leaning on its rival it can lift three, until the rival steps aside. A fall means {bout.fall_minutes} minutes flat on the sand.",
+  "Readers may enter a lizard. One line will do:",
+]
+
+const sample_entry = "Gus: lean if leaned on; step closer; swap diagonals"
+
+fn laws_box(width: Int) -> Column {
+  var text = Column { width: width - 24, height: 10 }
+  text.add_paragraph(Font { size: 18, face: :bold, color: paper }, "The laws of the dune")
+  for law in laws {
+    text.skip(6)
+    text.add_paragraph(Font { size: 15, color: paper }, law)
+  }
+
+  text.add_paragraph(Font { size: 15, face: :italic, color: paper }, sample_entry)
+  var box = Column { width }
+  box.draw("<rect width='{width}' height='{text.height + 12}' fill='{ink}'/>")
+  box.place(text, 12)
+  box.skip(text.height + 12)
+  box
+}
+
 pub fn render(played: Tournament) -> Text {
   var body = Column { width: text_width }
   body.add(masthead(played))
@@ -53,7 +79,12 @@ pub fn render(played: Tournament) -> Text {
   body.add_paragraph(Font { size: 23, face: :italic }, report.subhead(played), :centered)
   body.skip(18)
   picture = photograph.render(played)
-  article = story(played, text_width - picture.width - gutter)
+  var article = story(played, text_width - picture.width - gutter)
+  box = laws_box(article.width)
+
+  // The box sits at the foot of the column, unless the story runs long.
+  article.skip(max(16, picture.height - article.height - box.height))
+  article.add(box)
   body.place(picture, 0)
   body.place(article, picture.width + gutter)
   body.skip(max(picture.height, article.height) + 22)
@@ -62,9 +93,9 @@ pub fn render(played: Tournament) -> Text {
   body.add(tables.results(played, text_width))
 
   width = text_width + 2 * margin
-  height = body.height + 2 * margin
+  height = body.height + margin
   document: Html = """
-    <svg xmlns='http://www.w3.org/2000/svg' viewBox='0 0 {width} {height}' width='{width}' height='{height}' font-family='Times New Roman, Times, Liberation Serif, serif'>
+    <svg xmlns='http://www.w3.org/2000/svg' viewBox='0 0 {width} {height}' style='margin:auto;max-width:100%;height:auto' width='{width}' height='{height}' font-family='Times New Roman, Times, Liberation Serif, serif'>
     <title>The Noon Dune Championship</title>
     <rect width='{width}' height='{height}' fill='{typeset.paper}'/>
     <g transform='translate({margin} {margin / 2})'>

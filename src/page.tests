@@ -46,3 +46,7 @@ test "the grid has every result, in its west lizard's row and its east lizard's 
 
   expect printed(render(played)).contains(grid)
 }
+
+test "the entry that readers are shown is a legal one" {
+  expect entries.parse(sample_entry).size == 1
+}

@@ -70,7 +70,13 @@ fn on_the_closest_match(played: Tournament) -> Text {
 
   loser = played.replayed(winner.other())
   turn = if incidents.fatal_betrayal(played.replay) is some(minute) {
-    "Then, in minute {minute}, {played.replayed(winner)} remembered an appointment elsewhere. {loser} hit the sand, and was under it in minute {closest.minutes}"
+    soon = if minute == closest.minutes {
+      "within the minute"
+    } else {
+      "by minute {closest.minutes}"
+    }
+
+    "Then, in minute {minute}, {played.replayed(winner)} remembered an appointment elsewhere. {loser} hit the sand, and was under it {soon}"
   } else {
     "It was {loser} who dived, in minute {closest.minutes}"
   }

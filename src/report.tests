@@ -21,7 +21,8 @@ test "a report of treachery gives the figures of the matches" {
   // They meet in minute 2, and both lean from minute 3.
   expect text.contains("propped each other up for {fall - 3} minutes")
   expect text.contains("Then, in minute {fall}, Brutus ")
-  expect text.contains("under it in minute {played.replay.size - 1}, beaten by {margin}.")
+  expect fall == played.closest.minutes
+  expect text.contains("under it within the minute, beaten by {margin}.")
   expect text.contains("The day saw 1 fall, 1 of them by Tom. Brutus, with 1 betrayal,")
   expect text.contains("won 1 of the 2 matches") and text.contains("at {longest} minutes.")
   expect text.contains("Tom, at the bottom on 0 points,")

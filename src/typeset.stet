@@ -56,7 +56,7 @@ fn Font.text_element(self, content: Html, x: Int, y: Int, anchor: Anchor, length
 fn Font.justified(self, text: Str, y: Int, room: Int) -> Html {
   gaps = text.count(" ")
   slack = F64(room) - @width(text)
-  if gaps == 0 or slack < 0.0 or slack > F64(gaps * @size) { return @line(text, 0, y, room) }
+  if gaps == 0 or slack < 0.0 or slack > F64(2 * gaps * @size) { return @line(text, 0, y, room) }
 
   extra = (slack / F64(gaps)).to_fixed(1)
   var words = List<Html>()
