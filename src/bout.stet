@@ -272,3 +272,15 @@ pub fn is_betrayal(before: Frame, after: Frame, side: Side) -> Bool {
     and after.lizard(side.other()).just_toppled()
     and after.lizard(side.other()).stance.posture is :leaning_on_air
 }
+
+// Returns the sand's temperature at a point in each frame, by the same steps as in `play`.
+pub fn sand_history(point: balance.Point, frames: [Frame]) -> List<SandHeat> {
+  var heat = sand.at_start(point)
+  var heats: List<SandHeat> = [heat]
+  for frame in frames[1..] {
+    heat = sand.after_minute(heat, point, frame.minute, frame.figures())
+    heats.push(heat)
+  }
+
+  heats
+}

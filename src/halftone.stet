@@ -29,18 +29,6 @@ pub fn dots(film: Film, path: Str, diameters: [Text]) -> Html {
   "<path d='{path}' stroke='{typeset.ink}' stroke-linecap='round' stroke-width='{diameters[film.still]}'>{film.cut("stroke-width", diameters)}</path>\n"
 }
 
-// Returns the sand's temperature at a point in each frame, by the same steps as in the match.
-pub fn history(point: Point, frames: [Frame]) -> List<SandHeat> {
-  var heat = sand.at_start(point)
-  var heats: List<SandHeat> = [heat]
-  for frame in frames[1..] {
-    heat = sand.after_minute(heat, point, frame.minute, frame.figures())
-    heats.push(heat)
-  }
-
-  heats
-}
-
 // Draws the sand on a diagonal screen, around an origin on the crest. Points whose dots match all
 // through the replay share a path, which keeps the number of animations down.
 pub fn ground(film: Film, frames: [Frame]) -> Html {
@@ -48,7 +36,7 @@ pub fn ground(film: Film, frames: [Frame]) -> Html {
   for y in bottom..=top {
     for x in -half_width..=half_width {
       if (x + y) % 2 != 0 { continue }
-      diameters = history(Point { x, y }, frames).map(heat => sand_dot(heat))
+      diameters = bout.sand_history(Point { x, y }, frames).map(heat => sand_dot(heat))
       paths.get_or_insert(diameters, "").add(dot_at(x * zoom, -y * zoom))
     }
   }

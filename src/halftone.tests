@@ -13,7 +13,8 @@ test "the sand in the photograph is the sand that heated the toes" (west: Rule, 
       for minute in 1..frames.size {
         lizard = frames[minute].lizard(side)
         if not lizard.on_sand()[Int(foot)] { continue }
-        ground = history(lizard.figure().on_dune(foot.point()), frames[..minute + 1])[minute]
+        ground =
+          bout.sand_history(lizard.figure().on_dune(foot.point()), frames[..minute + 1])[minute]
         before = frames[minute - 1].lizard(side).toes[Int(foot)]
         expect Load.all.any(load => toes.planted(before, ground, load) == lizard.toes[Int(foot)])
       }

@@ -12,6 +12,7 @@ pub type Incident =
   | loses_shade
   | leans(Side)
   | both_lean
+  | eleven_oclock
   | feels_heat(mark: Int)
   | betrays(Side)
   | betrays_fatally(Side)
@@ -70,6 +71,7 @@ fn states_in(before: Frame, frame: Frame) -> List<Incident> {
     states.push(:loses_shade)
   }
 
+  if frame.minute == 60 { states.push(:eleven_oclock) }
   for mark in heat_marks {
     if frame.lizard(hotter_side(frame)).hottest_toe() >= mark { states.push(:feels_heat(mark)) }
   }
@@ -110,17 +112,30 @@ pub fn dive_caption(played: Tournament, frame: Frame) -> Text {
   "{played.replayed(loser.side)} dives, the {hottest_foot(loser)}. {played.replayed(winner)} wins by {degrees(frame.margin())}."
 }
 
+// No foot or shadow ever reaches this point.
+const open_crest = balance.Point { x: 0, y: 40 }
+
 pub fn caption(played: Tournament, minute: Size, incident: Incident) -> Text {
   frame = played.replay[minute]
   west = played.replayed(:west)
   east = played.replayed(:east)
   match incident {
     :start => "Ten o’clock. {west} takes the west side and {east} the east, with every toe cool."
-    :finds_shade => "{west} has a foot in the shade of {east}. Being cooler, it prints paler."
+    :finds_shade => "{west} has a foot in the shade of {east}. Cooler sand prints paler."
     :loses_shade => "The shadow of {east} slips off {west}. No more free shade."
     :leans(side) =>
       "{played.replayed(side)} leans on {played.replayed(side.other())}, who takes the weight."
     :both_lean => "Now each leans on the other. Either could end this with a single step."
+    :eleven_oclock => {
+      so_far = played.replay[..minute + 1]
+      open = bout.sand_history(open_crest, so_far)[minute]
+      prints = Foot.all.map(foot => {
+        bout.sand_history(frame.west.figure().on_dune(foot.point()), so_far)[minute]
+      })
+
+      coolest = prints.min() else panic("it has feet")
+      "Eleven o’clock. The open crest is at {degrees(open)}, but {west} has a footprint at {degrees(coolest)}. Watch the pale patches fade."
+    }
     :feels_heat(mark) => {
       side = hotter_side(frame)
       remark = match heat_marks.find(mark) {

@@ -56,3 +56,15 @@ test "the last caption names the diver, the winner and their figures" {
   expect dive_caption(played, Frame { ..last, west: rock, east: rock })
     == "A dead heat! Both dive together, each with a foot at {degrees(rock.hottest_toe())}."
 }
+
+test "at eleven, a caption compares the open sand with a footprint" {
+  played = tournament.play(entries.parse("A: {leaner}\nB: {leaner}"))
+  expect by_minute(played.replay)[60] == [:eleven_oclock]
+
+  var open = sand.at_start(open_crest)
+  for minute in 1..=60 { open = sand.after_minute(open, open_crest, minute, []) }
+  words = caption(played, 60, :eleven_oclock)
+  expect words.starts_with("Eleven o’clock. The open crest is at {degrees(open)}, but ")
+  (_, some(rest)) = words.cut_text("footprint at ") else panic("no footprint")
+  expect rest[..5].to_float() is some(print) and 46.0 < print < F64(open) / 100.0 - 5.0
+}

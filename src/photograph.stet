@@ -3,7 +3,7 @@ import markup
 import ./balance
 import ./bout { Frame }
 import ./chart
-import ./film { Film }
+import ./film { Film, through_dive }
 import ./halftone { zoom }
 import ./incidents
 import ./portrait
@@ -16,8 +16,13 @@ pub const width = 2 * halftone.half_width * zoom
 const height = (halftone.top - halftone.bottom) * zoom
 const board_height = 50
 
-fn status(frame: Frame, side: Side) -> Text {
+fn status(frame: Frame, side: Side, is_dive: Bool = false) -> Text {
   lizard = frame.lizard(side)
+  heat = toes.degrees(lizard.hottest_toe())
+  if is_dive {
+    return "{heat} · {if frame.winner() == side { "the winner" } else { "under the sand" }}"
+  }
+
   doing = if lizard.is_down() {
     "toppled"
   } else if lizard.is_leaning() {
@@ -29,7 +34,7 @@ fn status(frame: Frame, side: Side) -> Text {
   }
 
   lifted = balance.lifted_count(lizard.on_sand())
-  "{toes.degrees(lizard.hottest_toe())} · {doing} · {lifted.with_noun("foot", "feet")} up"
+  "{heat} · {doing} · {lifted.with_noun("foot", "feet")} up"
 }
 
 fn clock(minute: Int) -> Text { "{10 + minute / 60}:{(minute % 60).zero_pad(2)}" }
@@ -41,15 +46,15 @@ fn scoreboard(played: Tournament, film: Film) -> Column {
   board.draw("<rect x='-1' width='{width + 2}' height='{board_height}' fill='{ink}'/>")
   board.draw(name.line("West: {played.replayed(:west)}", 12, 22, 320))
   board.draw(name.line("East: {played.replayed(:east)}", width - 12, 22, 320, :end))
-  last = played.replay.size - 1
-  for frame in played.replay {
+  for shot, frame in through_dive(played.replay) {
+    is_dive = shot == played.replay.size
     readings = [
-      small.line(status(frame, :west), 12, 41, 320),
-      small.line(status(frame, :east), width - 12, 41, 320, :end),
+      small.line(status(frame, :west, is_dive), 12, 41, 320),
+      small.line(status(frame, :east, is_dive), width - 12, 41, 320, :end),
       name.line(clock(frame.minute), width / 2, 22, 100, :middle),
       small.line("minute {frame.minute}", width / 2, 41, 100, :middle),
     ]
-    board.draw(film.shown(shot => min(shot, last) == frame.minute, Html.join(readings)))
+    board.draw(film.shown(each => each == shot, Html.join(readings)))
   }
 
   board

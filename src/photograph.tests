@@ -68,5 +68,7 @@ test "the scoreboard says what each lizard is doing" {
   expect status(bearer, :west).ends_with(" · leaned on · 2 feet up")
   expect status(frames[3], :east).ends_with(" · leaning · 3 feet up")
   expect status(frames[frames.size - 1], :west).ends_with(" · toppled · 0 feet up")
+  expect status(frames[frames.size - 1], :west, is_dive: true).ends_with(" · under the sand")
+  expect status(frames[frames.size - 1], :east, is_dive: true).ends_with(" · the winner")
   expect [0, 65, 120].map(minute => clock(minute)) == ["10:00", "11:05", "12:00"]
 }
