@@ -50,3 +50,15 @@ test "the grid has every result, in its west lizard's row and its east lizard's 
 test "the entry that readers are shown is a legal one" {
   expect entries.parse(sample_entry).size == 1
 }
+
+test "a dead heat is reported as one, and both lizards dive" {
+  played = tournament.play(entries.parse("""
+    A: hold if sun above 67; swap diagonals if held above 1
+    B: hold if sun above 67; swap diagonals if held above 0
+    """))
+  minutes = played.closest.minutes
+  text = printed(render(played))
+  expect text.contains("|Dead heat on the dune!|A and B dive as one; ")
+  expect text.contains("|{minutes}′ A dead heat! Both dive together, ")
+  expect text.contains("|D {minutes}′|") and text.count("DIVE!") == 2
+}
