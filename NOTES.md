@@ -5,6 +5,8 @@
   fall costs time on the hot sand, which is often fatal.
 - **What makes a match the closest?** We take the smallest difference between the two lizards'
   hottest toes when it ends.
+- **Who dives first if both pass 45° in the same minute?** We say the hotter, so a winner can end
+  above 45° too, as in the house roster's replay.
 
 ## Rules that must always hold
 1. A lizard topples exactly when its weight falls outside its support. Alone it can lift two feet,
@@ -15,3 +17,20 @@
 5. Every pairing is played once from each side of the crest.
 6. The replay is of the closest match, and it and every printed figure come from the matches that
    were played.
+
+## Other rules that a user would notice
+- A lean puts the weight beyond the near feet, so a lean on nobody topples even on four feet.
+- A foot heats a quarter faster if it's the only one down, or its lizard carries a leaner without
+  leaning back, and half as fast again after a fall.
+- A foot cools the sand under it, so fresh sand is hotter than one's own footprints.
+- A betrayal is stepping aside from a rival who was already leaning, and who falls. Dodging a lean
+  as it begins isn't one.
+- A betrayal is called fatal if it's the winner's last, the match ends within ten minutes, and the
+  loser's hottest toe is never again as cool as before it. A replay needn't have one.
+- Of equally close matches, the longest is replayed, and then the first that was played.
+- Lizards that are level on points and heat difference share a rank, or the title.
+- Of equally hot feet, the first lifted is the far front, then near front, near back and far back.
+- Names that differ only in case are the same lizard, and entering one twice is refused.
+- The page replaces any file of its name, except an entry form.
+- A viewer that can't animate shows the fatal betrayal, or else the last minute.
+- In the halftone, sand and toes have separate scales, which the key gives.
