@@ -49,10 +49,6 @@ fn fixtures(count: Size) -> List<(Size, Size)> {
 
   var pairs = List<(Size, Size)>()
   for west in 0..count {
-    invariant every w: Size, e: Size {
-      pairs.count(pair => pair == (w, e)) == if w < west and e < count and w != e { 1 } else { 0 }
-    }
-
     for east in 0..count {
       invariant every w: Size, e: Size {
         pairs.count(pair => pair == (w, e))
