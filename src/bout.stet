@@ -167,6 +167,9 @@ fn Footing.pass_minute(edit self, minute: Minute, figures: [Figure]) {
 }
 
 pub fn Frame.is_over(self) -> Bool {
+  claim result
+    == (@minute == 120 or any foot in 0..4 { @west.toes[foot] >= 4500 or @east.toes[foot] >= 4500 })
+
   @minute == sand.noon or not @west.can_bear_it() or not @east.can_bear_it()
 }
 
@@ -251,6 +254,7 @@ pub fn play(west: Rule, east: Rule) -> List<Frame> {
 // for a dead heat, in which they dive together.
 pub fn Frame.winner(self) -> Side? {
   claim (result is none) == (@margin() == 0)
+  claim (result is none) == (@west.hottest_toe() == @east.hottest_toe())
 
   // A lizard that can still bear the heat never loses to one that can't.
   claim if @west.can_bear_it() and not @east.can_bear_it() { result == Side.west }
