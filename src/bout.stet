@@ -173,6 +173,26 @@ pub fn Frame.is_over(self) -> Bool {
   @minute == sand.noon or not @west.can_bear_it() or not @east.can_bear_it()
 }
 
+// Whether a lizard did just what it chose, or else lay where it had fallen.
+spec fn is_true_to_move(before: Lizard, move: Move, after: Lizard) -> Bool {
+  if after.side != before.side { return false }
+  if after.falls != before.falls + if after.just_toppled() { 1 } else { 0 } { return false }
+  if before.minutes_down is 1 | 2 {
+    return after.minutes_down == before.minutes_down + 1 and after.steps_back == before.steps_back
+  }
+
+  step = match move.motion {
+    :step_closer if before.steps_back > 0 => -1
+    :step_aside if before.steps_back < 3 => 1
+    else => 0
+  }
+
+  after.steps_back == before.steps_back + step
+    and after.stance.planted == move.planted
+    and (after.stance.posture is :upright) == (move.motion is not :lean)
+    and after.minutes_down is 0 | 1
+}
+
 // Whether a lizard's minute followed the laws of balance, given where both lizards ended up.
 spec fn is_true_to_balance(before: Lizard, move: Move, after: Lizard, rival: Lizard) -> Bool {
   if 0 < before.minutes_down < fall_minutes { return after.is_down() and not after.just_toppled() }
@@ -186,7 +206,9 @@ spec fn is_true_to_balance(before: Lizard, move: Move, after: Lizard, rival: Liz
     :leaning_on_air
   }
 
+  // With no foot down it falls whatever it leans on, and may take its prop with it.
   after.is_down() == Stance { planted: move.planted, posture }.topples()
+    and (after.stance.posture == posture or move.planted == [false; 4])
 }
 
 spec fn is_true_to_heat(before: Lizard, after: Lizard) -> Bool {
@@ -199,6 +221,15 @@ spec fn is_true_to_heat(before: Lizard, after: Lizard) -> Bool {
   }
 }
 
+spec fn is_lawful_minute(before: Frame, west: Move, east: Move, after: Frame) -> Bool {
+  is_true_to_move(before.west, west, after.west)
+    and is_true_to_move(before.east, east, after.east)
+    and is_true_to_balance(before.west, west, after.west, after.east)
+    and is_true_to_balance(before.east, east, after.east, after.west)
+    and is_true_to_heat(before.west, after.west)
+    and is_true_to_heat(before.east, after.east)
+}
+
 fn Frame.next(
   self,
   moves: (Move, Move),
@@ -207,9 +238,7 @@ fn Frame.next(
 ) -> Frame {
   require not @is_over()
   claim result.minute == @minute + 1
-  claim is_true_to_balance(@west, moves.0, result.west, result.east)
-  claim is_true_to_balance(@east, moves.1, result.east, result.west)
-  claim is_true_to_heat(@west, result.west) and is_true_to_heat(@east, result.east)
+  claim is_lawful_minute(self, moves.0, moves.1, result)
 
   moved = (@west.after_move(moves.0), @east.after_move(moves.1))
   west = moved.0.after_balancing(moved.1)
@@ -226,11 +255,48 @@ fn Frame.next(
   }
 }
 
+// Whether a lizard is fresh, and two steps back on its own side.
+spec fn is_at_start(lizard: Lizard, side: Side) -> Bool {
+  lizard.side == side
+    and lizard.steps_back == 2
+    and lizard.stance == Stance { planted: [true; 4], posture: :upright }
+    and (lizard.minutes_down, lizard.minutes_held, lizard.falls) == (0, 0, 0)
+    and lizard.toes == [3000; 4]
+}
+
+// Whether a lizard is down, or on a diagonal, or on some foot and against a rival who is up.
+spec fn is_supported(lizard: Lizard, rival: Lizard) -> Bool {
+  feet = lizard.stance.planted
+  is_propped =
+    lizard.is_leaning() and lizard.steps_back + rival.steps_back == 0 and not rival.is_down()
+  lizard.is_down()
+    or lizard.stance.posture is :upright and (feet[0] and feet[2] or feet[1] and feet[3])
+    or is_propped and feet != [false; 4]
+}
+
 // Returns a frame for the start and one for each minute. Somebody dives at the end of the last.
 pub fn play(west: Rule, east: Rule) -> List<Frame> {
   claim result.size >= 2
   claim every minute, frame in result {
     frame.minute == minute and frame.is_over() == (minute == result.size - 1)
+  }
+
+  claim is_at_start(result[0].west, :west) and is_at_start(result[0].east, :east)
+
+  // Each side's move is its own rule's answer to what it sensed before either of them moved.
+  claim every minute in 1..result.size {
+    before = result[minute - 1]
+    is_lawful_minute(
+      before,
+      west.decide(before.senses(:west)),
+      east.decide(before.senses(:east)),
+      result[minute],
+    )
+  }
+
+  // Whatever the rules choose, nobody is ever left standing on nothing.
+  claim every frame in result {
+    is_supported(frame.west, frame.east) and is_supported(frame.east, frame.west)
   }
 
   var west_sand = Footing(:west), east_sand = Footing(:east)
@@ -240,6 +306,21 @@ pub fn play(west: Rule, east: Rule) -> List<Frame> {
     invariant frames.size == frame.minute + 1 and frames[frame.minute] == frame
     invariant every minute in 0..frame.minute {
       frames[minute].minute == minute and not frames[minute].is_over()
+    }
+
+    invariant is_at_start(frames[0].west, :west) and is_at_start(frames[0].east, :east)
+    invariant every minute in 1..frames.size {
+      before = frames[minute - 1]
+      is_lawful_minute(
+        before,
+        west.decide(before.senses(:west)),
+        east.decide(before.senses(:east)),
+        frames[minute],
+      )
+    }
+
+    invariant every each in frames {
+      is_supported(each.west, each.east) and is_supported(each.east, each.west)
     }
 
     moves = (frame.choice(:west, west), frame.choice(:east, east))
