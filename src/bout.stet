@@ -70,6 +70,21 @@ fn Frame.senses(self, side: Side) -> Senses {
 
 fn Frame.choice(self, side: Side, rule: Rule) -> Move { rule.decide(@senses(side)) }
 
+// Whether two lizards look and feel the same to a rival, who also remembers their falls.
+spec fn seems_the_same(a: Lizard, b: Lizard) -> Bool {
+  (a.side, a.steps_back, a.falls) == (b.side, b.steps_back, b.falls)
+    and a.on_sand() == b.on_sand()
+    and a.is_leaning() == b.is_leaning()
+    and a.is_down() == b.is_down()
+}
+
+// A lizard senses its own body, the time of day and how its rival seems, and nothing else.
+pub proof fn only_what_shows_is_sensed(a: Frame, b: Frame, side: Side) {
+  require a.minute == b.minute and a.lizard(side) == b.lizard(side)
+  require seems_the_same(a.lizard(side.other()), b.lizard(side.other()))
+  claim a.senses(side) == b.senses(side)
+}
+
 // The toes that a rule can't feel make no difference to its choice.
 pub proof fn rivals_toes_are_hidden(frame: Frame, rule: Rule, other_toes: [ToeHeat; 4]) {
   claim frame.choice(:west, rule)

@@ -82,3 +82,34 @@ test "any two rules play to a finish, and each fall is counted" (west: Rule, eas
   expect last.west.falls == frames.count(frame => frame.west.just_toppled())
   expect last.east.falls == frames.count(frame => frame.east.just_toppled())
 }
+
+test "a lizard senses its own toes, the gap, the sun and what its rival is doing" (
+  west: Rule,
+  east: Rule,
+) {
+  frames = play(west, east)
+  for minute, frame in frames {
+    for (side, own, rival) in [
+      (Side.west, frame.west, frame.east),
+      (Side.east, frame.east, frame.west),
+    ] {
+      senses = frame.senses(side)
+      expect senses.toes == own.toes and senses.minutes_held == own.minutes_held
+      expect senses.planted == if own.minutes_down > 0 { [true; 4] } else { own.stance.planted }
+      expect senses.is_leaning == (own.minutes_down == 0 and own.stance.posture != :upright)
+      expect senses.is_leaned_on == (rival.minutes_down == 0 and rival.stance.posture != :upright)
+      expect senses.is_rival_down == (rival.minutes_down > 0)
+      expect senses.rival_lifts
+        == if rival.minutes_down > 0 { 0 } else { 4 - rival.stance.planted.count(foot => foot) }
+      expect senses.gap == own.steps_back + rival.steps_back
+      expect senses.sun_degrees == 60 + 30 * minute / 120
+      expect (senses.falls, senses.rival_falls) == (own.falls, rival.falls)
+
+      // The shadow has to cover both near feet, wherever the two lizards are.
+      for foot in [Foot.near_front, :near_back] {
+        point = own.figure().on_dune(foot.point())
+        expect senses.is_shaded == rival.figure().shades(point, minute)
+      }
+    }
+  }
+}
