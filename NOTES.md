@@ -22,6 +22,8 @@
 - A lean puts the weight beyond the near feet, so a lean on nobody topples even on four feet.
 - A foot heats a quarter faster if it's the only one down, or its lizard carries a leaner without
   leaning back, and half as fast again after a fall.
+- `held` counts the minutes with the same feet on the sand, so the three minutes of a fall count as
+  minutes on all four.
 - A foot cools the sand under it, so fresh sand is hotter than one's own footprints.
 - A betrayal is stepping aside from a rival who was already leaning, and who falls. Dodging a lean
   as it begins isn't one.

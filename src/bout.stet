@@ -108,14 +108,7 @@ fn Lizard.after_move(self, move: Move) -> Lizard {
   }
 
   posture: Posture = if move.motion is :lean { :leaning_on_rival } else { :upright }
-  is_same_feet = move.planted == @on_sand() and not @is_down()
-  Lizard {
-    ..self,
-    steps_back,
-    stance: Stance { planted: move.planted, posture },
-    minutes_down: 0,
-    minutes_held: if is_same_feet { @minutes_held + 1 } else { 1 },
-  }
+  Lizard { ..self, steps_back, stance: Stance { planted: move.planted, posture }, minutes_down: 0 }
 }
 
 // Both lizards have made their moves, and this finds out whether this one's comes off.
@@ -129,6 +122,12 @@ fn Lizard.after_balancing(self, rival: Lizard) -> Lizard {
   if not stance.topples() { return self }
 
   Lizard { ..self, stance, minutes_down: 1, falls: @falls + 1 }
+}
+
+// This has to come after balancing, since a fall changes which feet are on the sand.
+fn Lizard.after_counting(self, before: Lizard) -> Lizard {
+  is_same_feet = @on_sand() == before.on_sand()
+  Lizard { ..self, minutes_held: if is_same_feet { before.minutes_held + 1 } else { 1 } }
 }
 
 fn Lizard.load(self, rival: Lizard) -> Load {
@@ -188,10 +187,12 @@ pub fn Frame.is_over(self) -> Bool {
   @minute == sand.noon or not @west.can_bear_it() or not @east.can_bear_it()
 }
 
-// Whether a lizard did just what it chose, or else lay where it had fallen.
+// Whether a lizard did just what it chose, or else lay where it had fallen, and its counts kept up.
 spec fn is_true_to_move(before: Lizard, move: Move, after: Lizard) -> Bool {
   if after.side != before.side { return false }
   if after.falls != before.falls + if after.just_toppled() { 1 } else { 0 } { return false }
+  held = if after.on_sand() == before.on_sand() { before.minutes_held + 1 } else { 1 }
+  if after.minutes_held != held { return false }
   if before.minutes_down is 1 | 2 {
     return after.minutes_down == before.minutes_down + 1 and after.steps_back == before.steps_back
   }
@@ -256,8 +257,8 @@ fn Frame.next(
   claim is_lawful_minute(self, moves.0, moves.1, result)
 
   moved = (@west.after_move(moves.0), @east.after_move(moves.1))
-  west = moved.0.after_balancing(moved.1)
-  east = moved.1.after_balancing(moved.0)
+  west = moved.0.after_balancing(moved.1).after_counting(@west)
+  east = moved.1.after_balancing(moved.0).after_counting(@east)
 
   minute = @minute + 1
   figures = [west.figure(), east.figure()]

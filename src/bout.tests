@@ -113,3 +113,12 @@ test "a lizard senses its own toes, the gap, the sun and what its rival is doing
     }
   }
 }
+
+test "held counts the minutes on the same feet, and a fall is spent on all four" {
+  frames = play_out(
+    "lean if touching; step closer; lift near front and far back",
+    "step aside if sun above 60; step closer; swap diagonals",
+  )
+  expect frames[3..9].map(frame => frame.west.minutes_down) == [0, 0, 1, 2, 3, 0]
+  expect frames[3..9].map(frame => frame.senses(:west).minutes_held) == [3, 4, 1, 2, 3, 1]
+}
