@@ -160,7 +160,34 @@ fn spot(side: Side, steps_back: StepsBack, foot: Foot) -> balance.Point {
   Figure { side, steps_back, planted: balance.all_planted }.on_dune(foot.point())
 }
 
+// The sand's temperature at a point, once these frames have been played.
+spec fn sand_after(point: balance.Point, frames: [Frame]) -> SandHeat {
+  if frames.size <= 1 { return sand.at_start(point) }
+  last = frames[frames.size - 1]
+  sand.after_minute(
+    sand_after(point, frames[..frames.size - 1]),
+    point,
+    last.minute,
+    last.figures(),
+  )
+}
+
+spec fn Footing.is_after(self, side: Side, frames: [Frame]) -> Bool {
+  @side == side and every steps_back in 0..4 {
+    every foot in Foot.all {
+      @heats[steps_back][Int(foot)] == sand_after(spot(side, steps_back, foot), frames)
+    }
+  }
+}
+
 fn Footing.new(side: Side) -> Footing {
+  claim result.side == side
+  claim every steps_back in 0..4 {
+    every foot in Foot.all {
+      result.heats[steps_back][Int(foot)] == sand.at_start(spot(side, steps_back, foot))
+    }
+  }
+
   var footing = Footing { side, heats: [[sand.coolest; 4]; sand.max_steps_back + 1] }
   for steps_back, edit heats in footing.heats {
     for foot in Foot.all {
@@ -171,7 +198,34 @@ fn Footing.new(side: Side) -> Footing {
   footing
 }
 
+spec fn Footing.follows(self, before: Footing, minute: Minute, figures: [Figure]) -> Bool {
+  @side == before.side and every steps_back in 0..4 {
+    every foot in Foot.all {
+      heat = before.heats[steps_back][Int(foot)]
+      @heats[steps_back][Int(foot)]
+        == sand.after_minute(heat, spot(@side, steps_back, foot), minute, figures)
+    }
+  }
+}
+
+proof fn sand_keeps_up(
+  side: Side,
+  before: Footing,
+  after: Footing,
+  earlier: [Frame],
+  frames: [Frame],
+) {
+  require earlier.size >= 1
+    and frames.size == earlier.size + 1
+    and frames[..earlier.size] == earlier
+  require before.is_after(side, earlier)
+  require after.follows(before, frames[earlier.size].minute, frames[earlier.size].figures())
+  claim after.is_after(side, frames)
+}
+
 fn Footing.pass_minute(edit self, minute: Minute, figures: [Figure]) {
+  claim @follows(old self, minute, figures)
+
   for steps_back in 0..=sand.max_steps_back {
     for foot in Foot.all {
       edit heat = @heats[steps_back][Int(foot)]
@@ -237,6 +291,45 @@ spec fn is_true_to_heat(before: Lizard, after: Lizard) -> Bool {
   }
 }
 
+// Whether each planted toe was heated by this sand, under the load that the lizard bore.
+spec fn is_heated_by(ground: [SandHeat; 4], before: Lizard, after: Lizard, rival: Lizard) -> Bool {
+  load: Load = if after.is_down() {
+    :sprawling
+  } else if after.stance.planted.count(is_planted => is_planted) == 1 {
+    :one_foot
+  } else if rival.is_leaning() and after.stance.posture is :upright {
+    :carrying
+  } else {
+    :own_weight
+  }
+
+  before.can_bear_it() and every foot in 0..4 {
+    after.toes[foot]
+      == if after.on_sand()[foot] {
+        toes.planted(before.toes[foot], ground[foot], load)
+      } else {
+        toes.lifted(before.toes[foot])
+      }
+  }
+}
+
+// The sand under a lizard's feet, once these frames have been played.
+spec fn sand_under(lizard: Lizard, frames: [Frame]) -> [SandHeat; 4] {
+  figure = lizard.figure()
+  [
+    sand_after(figure.on_dune(Foot.far_front.point()), frames),
+    sand_after(figure.on_dune(Foot.near_front.point()), frames),
+    sand_after(figure.on_dune(Foot.near_back.point()), frames),
+    sand_after(figure.on_dune(Foot.far_back.point()), frames),
+  ]
+}
+
+spec fn is_heated_by_the_dune(frames: [Frame]) -> Bool {
+  [.., before, after] = frames else return true
+  is_heated_by(sand_under(after.west, frames), before.west, after.west, after.east)
+    and is_heated_by(sand_under(after.east, frames), before.east, after.east, after.west)
+}
+
 spec fn is_lawful_minute(before: Frame, west: Move, east: Move, after: Frame) -> Bool {
   is_true_to_move(before.west, west, after.west)
     and is_true_to_move(before.east, east, after.east)
@@ -255,6 +348,10 @@ fn Frame.next(
   require not @is_over()
   claim result.minute == @minute + 1
   claim is_lawful_minute(self, moves.0, moves.1, result)
+  claim west_sand.follows(old west_sand, result.minute, result.figures())
+  claim east_sand.follows(old east_sand, result.minute, result.figures())
+  claim is_heated_by(west_sand.heats[result.west.steps_back], @west, result.west, result.east)
+  claim is_heated_by(east_sand.heats[result.east.steps_back], @east, result.east, result.west)
 
   moved = (@west.after_move(moves.0), @east.after_move(moves.1))
   west = moved.0.after_balancing(moved.1).after_counting(@west)
@@ -310,6 +407,9 @@ pub fn play(west: Rule, east: Rule) -> List<Frame> {
     )
   }
 
+  // The toes are heated by the same sand that `sand_history` gives the photograph.
+  claim every minute in 0..result.size { is_heated_by_the_dune(result[..minute + 1]) }
+
   // Whatever the rules choose, nobody is ever left standing on nothing.
   claim every frame in result {
     is_supported(frame.west, frame.east) and is_supported(frame.east, frame.west)
@@ -335,13 +435,24 @@ pub fn play(west: Rule, east: Rule) -> List<Frame> {
       )
     }
 
+    invariant frame.west.side is :west and frame.east.side is :east
+    invariant west_sand.is_after(:west, frames) and east_sand.is_after(:east, frames)
+    invariant every minute in 0..frames.size { is_heated_by_the_dune(frames[..minute + 1]) }
     invariant every each in frames {
       is_supported(each.west, each.east) and is_supported(each.east, each.west)
     }
 
     moves = (frame.choice(:west, west), frame.choice(:east, east))
+    spec earlier = frames
+    spec sand_before = (west_sand, east_sand)
     frame = frame.next(moves, edit west_sand, edit east_sand)
     frames.push(frame)
+    proof {
+      sand_keeps_up(:west, sand_before.0, west_sand, earlier, frames)
+      sand_keeps_up(:east, sand_before.1, east_sand, earlier, frames)
+      prove is_heated_by_the_dune(frames)
+      prove every minute in 0..earlier.size { frames[..minute + 1] == earlier[..minute + 1] }
+    }
   }
 
   frames
@@ -376,9 +487,15 @@ pub fn is_betrayal(before: Frame, after: Frame, side: Side) -> Bool {
 
 // Returns the sand's temperature at a point in each frame, by the same steps as in `play`.
 pub fn sand_history(point: balance.Point, frames: [Frame]) -> List<SandHeat> {
+  claim result.size == frames.size
+  claim every index, heat in result { heat == sand_after(point, frames[..index + 1]) }
+
   var heat = sand.at_start(point)
   var heats: List<SandHeat> = [heat]
-  for frame in frames[1..] {
+  for done, frame in frames[1..] {
+    invariant heats.size == done + 1 and heat == heats[done]
+    invariant every index, each in heats { each == sand_after(point, frames[..index + 1]) }
+
     heat = sand.after_minute(heat, point, frame.minute, frame.figures())
     heats.push(heat)
   }
