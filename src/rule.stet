@@ -99,7 +99,19 @@ const first_diagonal: Planted = [true, false, true, false]
 const second_diagonal: Planted = [false, true, false, true]
 
 // Of two feet that are equally hot, the earlier in Foot.all counts as the hotter.
+spec fn lifts_hottest(planted: Planted, heats: [ToeHeat; 4], count: Int) -> Bool {
+  planted.count(is_down => not is_down) == count and every up in 0..4 {
+    every down in 0..4 {
+      if planted[down] and not planted[up] {
+        heats[up] > heats[down] or heats[up] == heats[down] and up < down
+      }
+    }
+  }
+}
+
 fn without_hottest(heats: [ToeHeat; 4], count: FootCount) -> Planted {
+  claim lifts_hottest(result, heats, count)
+
   var planted = balance.all_planted
   for foot in 0..4 {
     var hotter_feet = 0
@@ -115,7 +127,24 @@ fn without_hottest(heats: [ToeHeat; 4], count: FootCount) -> Planted {
   planted
 }
 
+spec fn is_diagonal(planted: Planted) -> Bool {
+  planted[0] == planted[2] and planted[1] == planted[3] and planted[0] != planted[1]
+}
+
+spec fn lifts_first_hottest(planted: Planted, heats: [ToeHeat; 4]) -> Bool {
+  heats.find(toes.hottest(heats)) is some(foot) and not planted[foot]
+}
+
 fn Footwork.planted(self, motion: Motion, senses: Senses) -> Planted {
+  claim match self {
+    :swap_diagonals => is_diagonal(result) and result != senses.planted
+    :lift_hottest(some(count)) => lifts_hottest(result, senses.toes, count)
+    :lift_hottest(none) if motion is :lean => lifts_hottest(result, senses.toes, 3)
+    :lift_hottest(none) => is_diagonal(result) and lifts_first_hottest(result, senses.toes)
+    :stand_on(planted) => result == planted
+    :hold => result == senses.planted
+  }
+
   match self {
     :swap_diagonals => if senses.planted == first_diagonal {
       second_diagonal
@@ -133,10 +162,28 @@ fn Footwork.planted(self, motion: Motion, senses: Senses) -> Planted {
   }
 }
 
+spec fn first_motion(clauses: [Clause], senses: Senses) -> Motion {
+  clause = clauses.first() else return :stay
+  if clause.action is :motion(motion) and clause.applies(senses) { return motion }
+  first_motion(clauses[1..], senses)
+}
+
+spec fn first_footwork(clauses: [Clause], senses: Senses) -> Footwork {
+  clause = clauses.first() else return :hold
+  if clause.action is :footwork(footwork) and clause.applies(senses) { return footwork }
+  first_footwork(clauses[1..], senses)
+}
+
 // The body obeys the first motion that applies, and the feet obey the first footwork that does.
 pub fn Rule.decide(self, senses: Senses) -> Move uses nothing {
+  claim result.motion == first_motion(@clauses, senses)
+  claim result.planted == first_footwork(@clauses, senses).planted(result.motion, senses)
+
   var motion = Motion.stay, footwork = Footwork.hold
-  for clause in reverse @clauses {
+  for index, clause in reverse @clauses {
+    invariant motion == first_motion(@clauses[index..], senses)
+    invariant footwork == first_footwork(@clauses[index..], senses)
+
     if not clause.applies(senses) { continue }
     match clause.action {
       :motion(chosen) => motion = chosen

@@ -75,3 +75,20 @@ test "each flag reads its own sense" {
   flag = each(Flag.all)
   expect Flag.all.filter(other => raised[Int(flag)].flag(other)) == [flag]
 }
+
+test "a clause needs all of its conditions, and `unless` applies just when `if` wouldn't" {
+  is_shaded = each(false, true)
+  is_leaning = each(false, true)
+  senses = Senses { ..calm, is_shaded, is_leaning }
+  conditions: List<Condition> = [
+    Condition { question: :flag(:shaded) },
+    Condition { question: :flag(:leaning), is_negated: true },
+  ]
+  clause = Clause { action: :motion(:lean), conditions }
+  expect clause.applies(senses) == (is_shaded and not is_leaning)
+  expect Clause { ..clause, is_unless: true }.applies(senses) == (is_leaning or not is_shaded)
+}
+
+test "one step between them is enough not to be touching" {
+  expect not Senses { ..calm, gap: 1 }.flag(:touching)
+}

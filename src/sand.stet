@@ -83,3 +83,25 @@ pub fn after_minute(heat: SandHeat, point: Point, minute: Minute, figures: [Figu
 
   heat + (heat_at(percent, minute) - heat) / 7
 }
+
+// Feet and shadows only ever leave the sand cooler than it would have been, and a foot always does.
+pub proof fn lizards_cool_the_sand(
+  heat: SandHeat,
+  point: Point,
+  minute: Minute,
+  figures: [Figure],
+) {
+  // This takes in far more of the dune than is played on or photographed.
+  require -1000 <= point.x <= 1000 and -1000 <= point.y <= 1000
+
+  spec open = after_minute(heat, point, minute, [])
+  claim after_minute(heat, point, minute, figures) <= open
+  claim if figures.any(figure => figure.treads_on(point)) {
+    after_minute(heat, point, minute, figures) < open
+  }
+}
+
+// A lizard treads on the spot under a foot just when that foot is planted.
+pub proof fn only_planted_feet_tread(figure: Figure, foot: Foot) {
+  claim figure.treads_on(figure.on_dune(foot.point())) == figure.planted[Int(foot)]
+}
