@@ -475,7 +475,12 @@ pub fn Frame.winner(self) -> Side? {
   if lead > 0 { :west } else if lead < 0 { :east } else { none }
 }
 
-pub fn Frame.margin(self) -> Int { (@east.hottest_toe() - @west.hottest_toe()).abs() }
+pub fn Frame.margin(self) -> Int {
+  claim result
+    == max(@west.hottest_toe(), @east.hottest_toe()) - min(@west.hottest_toe(), @east.hottest_toe())
+
+  (@east.hottest_toe() - @west.hottest_toe()).abs()
+}
 
 // Whether the lizard on this side was being leaned on, and dropped its rival by stepping aside.
 pub fn is_betrayal(before: Frame, after: Frame, side: Side) -> Bool {

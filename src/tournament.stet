@@ -14,9 +14,27 @@ pub fn Result.showing(self, side: Side) -> Showing {
   if side is :west { @west } else { @east }
 }
 
+// The betrayals by one side before the minute `end`.
+spec fn betrayals_in(frames: [Frame], end: Int, side: Side) -> Int {
+  if end <= 1 or end > frames.size { return 0 }
+  betrayals_in(frames, end - 1, side)
+    + if bout.is_betrayal(frames[end - 2], frames[end - 1], side) { 1 } else { 0 }
+}
+
+// Whether a result has the figures of the match with these frames.
+spec fn Result.reports(self, frames: [Frame]) -> Bool {
+  last = frames.last() else return false
+  (@winner, @minutes, @margin) == (last.winner(), last.minute, last.margin())
+    and (@west.falls, @east.falls) == (last.west.falls, last.east.falls)
+    and @west.betrayals == betrayals_in(frames, frames.size, :west)
+    and @east.betrayals == betrayals_in(frames, frames.size, :east)
+}
+
 fn showing(entrant: Size, side: Side, frames: [Frame]) -> Showing {
   var betrayals = 0
   for minute in 1..frames.size {
+    invariant betrayals == betrayals_in(frames, minute, side)
+
     if bout.is_betrayal(frames[minute - 1], frames[minute], side) { betrayals += 1 }
   }
 
@@ -24,6 +42,8 @@ fn showing(entrant: Size, side: Side, frames: [Frame]) -> Showing {
 }
 
 fn result_of(west: Size, east: Size, frames: [Frame]) -> Result {
+  claim result.reports(frames)
+
   last = frames[frames.size - 1]
   Result {
     west: showing(west, :west, frames),
@@ -36,6 +56,7 @@ fn result_of(west: Size, east: Size, frames: [Frame]) -> Result {
 
 fn play_match(field: [Entrant], west: Size, east: Size) -> Result {
   claim result.west.entrant == west and result.east.entrant == east
+  claim result.reports(bout.play(field[west].rule, field[east].rule))
 
   result_of(west, east, bout.play(field[west].rule, field[east].rule))
 }
@@ -63,9 +84,19 @@ fn fixtures(count: Size) -> List<(Size, Size)> {
 }
 
 // Of two matches that are equally close, the longer is chosen, and then the earlier.
+spec fn is_first_of_the_longest(closest: Result, results: [Result]) -> Bool {
+  results.find_where(each => each.margin == closest.margin and each.minutes == closest.minutes)
+      is some(first)
+    and results[first] == closest
+    and every other in results {
+      if other.margin == closest.margin { other.minutes <= closest.minutes }
+    }
+}
+
 fn closest_of(results: [Result]) -> Result {
   require not results.is_empty()
   claim results.has(result) and every other in results { result.margin <= other.margin }
+  claim is_first_of_the_longest(result, results)
 
   results.min_by(each => (each.margin, -each.minutes)) else panic("there's a result")
 }
@@ -130,7 +161,16 @@ pub fn play(field: Field) -> Tournament {
       == if west < field.size and east < field.size and west != east { 1 } else { 0 }
   }
 
+  // Each result is that of its own two lizards' match, with each on the side that it names.
+  claim identical(result.field, field)
+  claim every each in result.results {
+    each.west.entrant < field.size
+      and each.east.entrant < field.size
+      and each.reports(bout.play(field[each.west.entrant].rule, field[each.east.entrant].rule))
+  }
+
   claim every other in result.results { result.closest.margin <= other.margin }
+  claim is_first_of_the_longest(result.closest, result.results)
   claim result.results.has(result.closest)
   claim result.replay
     == bout.play(field[result.closest.west.entrant].rule, field[result.closest.east.entrant].rule)
