@@ -131,15 +131,94 @@ fn Standing.record(edit self, result: Result, side: Side) {
   @betrayals += result.showing(side).betrayals
 }
 
+// A lizard's figures, as counted from the results without any of the code's help.
+spec data Tally {
+  won: Int = 0,
+  drawn: Int = 0,
+  lost: Int = 0,
+  heat: Int = 0,
+  falls: Int = 0,
+  betrayals: Int = 0,
+}
+
+spec fn Tally.with_side(self, played: Result, side: Side, entrant: Size) -> Tally {
+  own = played.showing(side)
+  if own.entrant != entrant { return self }
+  tally = Tally { ..self, falls: @falls + own.falls, betrayals: @betrayals + own.betrayals }
+  match played.winner {
+    none => Tally { ..tally, drawn: @drawn + 1 }
+    some(winner) if winner == side => Tally { ..tally, won: @won + 1, heat: @heat + played.margin }
+    some(_) => Tally { ..tally, lost: @lost + 1, heat: @heat - played.margin }
+  }
+}
+
+spec fn tally_of(entrant: Size, results: [Result]) -> Tally {
+  last = results.last() else return Tally {}
+  tally_of(entrant, results[..results.size - 1])
+    .with_side(last, :west, entrant)
+    .with_side(last, :east, entrant)
+}
+
+spec fn Standing.adds_up(self, results: [Result]) -> Bool {
+  tally_of(@entrant, results) == Tally {
+    won: @won,
+    drawn: @drawn,
+    lost: @lost,
+    heat: @heat_difference,
+    falls: @falls,
+    betrayals: @betrayals,
+  }
+}
+
+spec fn Standing.is_ahead_of(self, other: Standing) -> Bool {
+  lead = 2 * (@won - other.won) + @drawn - other.drawn
+  lead > 0 or lead == 0 and @heat_difference > other.heat_difference
+}
+
+// Whether the best come first, and each lizard's rank is one more than the number ahead of it.
+spec fn is_ranked(rows: [Standing]) -> Bool {
+  every place, row in rows {
+    1 <= row.rank <= place + 1 and every other_place, other in rows {
+      other.is_ahead_of(row) == (other_place < row.rank - 1)
+    }
+  }
+}
+
 // Lizards that are level on points and heat difference share a rank.
 fn standings_of(count: Size, results: [Result]) -> List<Standing> {
+  claim result.size == count
+  claim every entrant in 0..count {
+    any row in result { row.entrant == entrant }
+  }
+
+  claim every row in result { row.adds_up(results) }
+  claim is_ranked(result)
+
   var rows = List.filled_by(count, entrant => Standing { entrant })
-  for result in results {
+  for done, result in results {
+    invariant rows.size == count
+    invariant every entrant, row in rows {
+      row.entrant == entrant and row.rank == 1 and row.adds_up(results[..done])
+    }
+
     for side in Side.all { rows[result.showing(side).entrant].record(result, side) }
   }
 
   rows.sort_by(row => (-row.points(), -row.heat_difference))
+  spec sorted = rows
+  prove every i in 0..count {
+    every j in i..count { not sorted[j].is_ahead_of(sorted[i]) }
+  }
+
   for place in 1..rows.size {
+    invariant rows.size == count
+    invariant every at, row in rows { row == Standing { ..sorted[at], rank: row.rank } }
+    invariant every at in 0..min(place, count) {
+      1 <= rows[at].rank <= at + 1 and every other_place, other in sorted {
+        other.is_ahead_of(sorted[at]) == (other_place < rows[at].rank - 1)
+      }
+    }
+
     is_level = rows[place].merit() == rows[place - 1].merit()
     rows[place].rank = if is_level { rows[place - 1].rank } else { place + 1 }
   }
@@ -168,6 +247,13 @@ pub fn play(field: Field) -> Tournament {
       and each.east.entrant < field.size
       and each.reports(bout.play(field[each.west.entrant].rule, field[each.east.entrant].rule))
   }
+
+  claim result.standings.size == field.size and is_ranked(result.standings)
+  claim every entrant in 0..field.size {
+    any row in result.standings { row.entrant == entrant }
+  }
+
+  claim every row in result.standings { row.adds_up(result.results) }
 
   claim every other in result.results { result.closest.margin <= other.margin }
   claim is_first_of_the_longest(result.closest, result.results)
