@@ -25,8 +25,8 @@
 - `held` counts the minutes with the same feet on the sand, so the three minutes of a fall count as
   minutes on all four.
 - A foot cools the sand under it, so fresh sand is hotter than one's own footprints.
-- A betrayal is stepping aside from a rival who was already leaning, and who falls. Dodging a lean
-  as it begins isn't one.
+- A betrayal is stepping aside from a rival who was already leaning, and who goes on leaning and
+  falls. Dodging a lean as it begins isn't one.
 - A betrayal is called fatal if it's the winner's last, the match ends within ten minutes, and the
   loser's hottest toe is never again as cool as before it. A replay needn't have one.
 - Of equally close matches, the longest is replayed, and then the first that was played.

@@ -277,8 +277,9 @@ spec fn is_true_to_balance(before: Lizard, move: Move, after: Lizard, rival: Liz
   }
 
   // With no foot down it falls whatever it leans on, and may take its prop with it.
+  fells_its_prop = move.planted == [false; 4] and rival.steps_back == 0 and rival.just_toppled()
   after.is_down() == Stance { planted: move.planted, posture }.topples()
-    and (after.stance.posture == posture or move.planted == [false; 4])
+    and (after.stance.posture == posture or fells_its_prop)
 }
 
 spec fn is_true_to_heat(before: Lizard, after: Lizard) -> Bool {
@@ -488,6 +489,17 @@ pub fn is_betrayal(before: Frame, after: Frame, side: Side) -> Bool {
     and after.lizard(side).steps_back > 0
     and after.lizard(side.other()).just_toppled()
     and after.lizard(side.other()).stance.posture is :leaning_on_air
+}
+
+// In any minute that `play` can give, a lizard is called a traitor just when it chose to step aside
+// from a rival who was leaning on it and went on leaning.
+pub proof fn betrayal_is_a_choice(before: Frame, west: Move, east: Move, after: Frame) {
+  require is_supported(before.west, before.east) and is_supported(before.east, before.west)
+  require is_lawful_minute(before, west, east, after)
+  claim is_betrayal(before, after, :west)
+    == (before.east.is_leaning() and east.motion is :lean and west.motion is :step_aside)
+  claim is_betrayal(before, after, :east)
+    == (before.west.is_leaning() and west.motion is :lean and east.motion is :step_aside)
 }
 
 // Returns the sand's temperature at a point in each frame, by the same steps as in `play`.

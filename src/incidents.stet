@@ -22,6 +22,16 @@ pub type Incident =
 // A betrayal any longer than this before the end isn't blamed for it.
 const fatal_minutes = 10
 
+spec fn is_fatal(frames: [Frame], minute: Int) -> Bool {
+  if not (0 < minute < frames.size) { return false }
+  winner = frames[frames.size - 1].winner() else return false
+  loser = winner.other()
+  frames.size - 1 - minute <= 10 and every later in minute..frames.size {
+    bout.is_betrayal(frames[later - 1], frames[later], winner) == (later == minute)
+      and frames[later].lizard(loser).hottest_toe() > frames[minute - 1].lizard(loser).hottest_toe()
+  }
+}
+
 // Returns the minute of the winner's last betrayal, if the loser never recovered from it.
 pub fn fatal_betrayal(frames: [Frame]) -> Size? {
   require not frames.is_empty()
@@ -30,6 +40,8 @@ pub fn fatal_betrayal(frames: [Frame]) -> Size? {
       and frames[frames.size - 1].winner() is some(winner)
       and bout.is_betrayal(frames[minute - 1], frames[minute], winner)
   }
+
+  claim every minute in 0..frames.size { (result == minute) == is_fatal(frames, minute) }
 
   end = frames.size - 1
   winner = try frames[end].winner()

@@ -68,3 +68,18 @@ test "at eleven, a caption compares the open sand with a footprint" {
   (_, some(rest)) = words.cut_text("footprint at ") else panic("no footprint")
   expect rest[..5].to_float() is some(print) and 46.0 < print < F64(open) / 100.0 - 5.0
 }
+
+test "a betrayal isn't fatal if the loser is ever as cool again" {
+  var frames = frames_of(leaner, brutus)
+  minute = frames.size - 1
+  ending = frames[minute]
+  coolest = frames[minute - 1].west.hottest_toe()
+
+  // This gives the loser one more minute between the fall and the dive.
+  frames.push(Frame { ..ending, west: Lizard { ..ending.west, minutes_down: 2 } })
+  frames[minute].west.toes = [coolest + 1; 4]
+  expect fatal_betrayal(frames) == minute
+  frames[minute].west.toes = [coolest; 4]
+  expect fatal_betrayal(frames) is none
+  expect by_minute(frames)[minute] == [:betrays(:east)]
+}
