@@ -55,7 +55,49 @@ pub fn fatal_betrayal(frames: [Frame]) -> Size? {
   none
 }
 
+// Whether an incident is true of a minute after the start.
+spec fn happened(frames: [Frame], minute: Int, incident: Incident) -> Bool {
+  if not (0 < minute < frames.size) { return false }
+  before = frames[minute - 1]
+  frame = frames[minute]
+  match incident {
+    :start => false
+    :finds_shade => frame.is_in_rivals_shade(:west)
+    :loses_shade => before.is_in_rivals_shade(:west) and not frame.is_in_rivals_shade(:west)
+    :leans(side) => frame.lizard(side).is_leaning() and not frame.lizard(side.other()).is_leaning()
+    :both_lean => frame.west.is_leaning() and frame.east.is_leaning()
+    :eleven_oclock => frame.minute == 60
+    :feels_heat(mark) => max(frame.west.hottest_toe(), frame.east.hottest_toe()) >= mark
+    :betrays(side) => bout.is_betrayal(before, frame, side) and not is_fatal(frames, minute)
+    :betrays_fatally(side) => bout.is_betrayal(before, frame, side) and is_fatal(frames, minute)
+    :leans_on_air(side) | :overbalances(side) => {
+      lizard = frame.lizard(side)
+      lizard.just_toppled()
+        and not bout.is_betrayal(before, frame, side.other())
+        and (lizard.stance.posture is :leaning_on_air) == (incident is :leans_on_air(_))
+    }
+  }
+}
+
+spec fn tells_of_fall(news: [Incident], side: Side) -> Bool {
+  news.has(:betrays(side.other()))
+    or news.has(:betrays_fatally(side.other()))
+    or news.has(:leans_on_air(side))
+    or news.has(:overbalances(side))
+}
+
+spec fn is_true_news(frames: [Frame], minute: Size, news: [Incident]) -> Bool {
+  minute < frames.size
+    and (every incident in news { happened(frames, minute, incident) })
+    and every side in Side.all {
+      if frames[minute].lizard(side).just_toppled() { tells_of_fall(news, side) }
+    }
+}
+
 fn falls_in(frames: [Frame], minute: Size) -> List<Incident> {
+  require 0 < minute < frames.size
+  claim is_true_news(frames, minute, result)
+
   frame = frames[minute]
   Side.all.filter(side => frame.lizard(side).just_toppled()).map(side => {
     if not bout.is_betrayal(frames[minute - 1], frame, side.other()) {
@@ -97,10 +139,21 @@ fn hotter_side(frame: Frame) -> Side {
 
 // Returns a list for each frame. Every fall is in it, and lesser news only in a quiet minute.
 pub fn by_minute(frames: [Frame]) -> List<List<Incident>> {
+  require not frames.is_empty()
+  claim result.size == frames.size and result[0] == [Incident.start]
+  claim every minute in 1..frames.size { is_true_news(frames, minute, result[minute]) }
+
   var all: List<List<Incident>> = [[:start]], seen = List<Incident>()
   for minute in 1..frames.size {
+    invariant all.size == minute and all[0] == [Incident.start]
+    invariant every done in 1..minute { is_true_news(frames, done, all[done]) }
+
     var now = falls_in(frames, minute)
-    for state in states_in(frames[minute - 1], frames[minute]) {
+    states = states_in(frames[minute - 1], frames[minute])
+    prove every state in states { happened(frames, minute, state) }
+    for state in states {
+      invariant is_true_news(frames, minute, now)
+
       if now.is_empty() and not seen.has(state) { now.push(state) }
       seen.push_unique(state)
     }
