@@ -29,6 +29,7 @@
   falls. Dodging a lean as it begins isn't one.
 - A betrayal is called fatal if it's the winner's last, the match ends within ten minutes, and the
   loser's hottest toe is never again as cool as before it. A replay needn't have one.
+- A caption says that the shade is gone only when it's gone for the rest of the match.
 - Of equally close matches, the longest is replayed, and then the first that was played.
 - Lizards that are level on points and heat difference share a rank, or the title.
 - Of equally hot feet, the first lifted is the far front, then near front, near back and far back.

@@ -63,7 +63,8 @@ spec fn happened(frames: [Frame], minute: Int, incident: Incident) -> Bool {
   match incident {
     :start => false
     :finds_shade => frame.is_in_rivals_shade(:west)
-    :loses_shade => before.is_in_rivals_shade(:west) and not frame.is_in_rivals_shade(:west)
+    :loses_shade => before.is_in_rivals_shade(:west)
+      and every later in frames[minute..] { not later.is_in_rivals_shade(:west) }
     :leans(side) => frame.lizard(side).is_leaning() and not frame.lizard(side.other()).is_leaning()
     :both_lean => frame.west.is_leaning() and frame.east.is_leaning()
     :eleven_oclock => frame.minute == 60
@@ -114,15 +115,21 @@ fn falls_in(frames: [Frame], minute: Size) -> List<Incident> {
 const heat_marks = [3600, 4000, 4300]
 
 // These are news only the first time that they're true.
-fn states_in(before: Frame, frame: Frame) -> List<Incident> {
+fn states_in(frames: [Frame], minute: Size) -> List<Incident> {
+  require 0 < minute < frames.size
+  claim every state in result { happened(frames, minute, state) }
+
+  frame = frames[minute]
   var states = List<Incident>()
   leaners = Side.all.filter(side => frame.lizard(side).is_leaning())
   if leaners.size == 2 { states.push(:both_lean) }
   if leaners is [side] { states.push(:leans(side)) }
   if frame.is_in_rivals_shade(:west) {
     states.push(:finds_shade)
-  } else if before.is_in_rivals_shade(:west) {
-    states.push(:loses_shade)
+  } else if frames[minute - 1].is_in_rivals_shade(:west) {
+    if not frames[minute..].any(later => later.is_in_rivals_shade(:west)) {
+      states.push(:loses_shade)
+    }
   }
 
   if frame.minute == 60 { states.push(:eleven_oclock) }
@@ -149,9 +156,7 @@ pub fn by_minute(frames: [Frame]) -> List<List<Incident>> {
     invariant every done in 1..minute { is_true_news(frames, done, all[done]) }
 
     var now = falls_in(frames, minute)
-    states = states_in(frames[minute - 1], frames[minute])
-    prove every state in states { happened(frames, minute, state) }
-    for state in states {
+    for state in states_in(frames, minute) {
       invariant is_true_news(frames, minute, now)
 
       if now.is_empty() and not seen.has(state) { now.push(state) }

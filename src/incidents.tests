@@ -1,5 +1,6 @@
 import ./entries
 import ./rule { Rule }
+import ./samples { in_degrees }
 
 const leaner = "lean if touching; step closer; lift the hottest"
 const brutus = "step aside if leaned on and heat above 44; {leaner}"
@@ -82,4 +83,112 @@ test "a betrayal isn't fatal if the loser is ever as cool again" {
   frames[minute].west.toes = [coolest; 4]
   expect fatal_betrayal(frames) is none
   expect by_minute(frames)[minute] == [:betrays(:east)]
+}
+
+fn hottest_of(lizard: Lizard) -> Int { lizard.toes.max() else panic("it has feet") }
+
+// Whether the words end by naming one of the lizard's hottest feet, and its temperature.
+fn names_hottest_foot(words: Str, lizard: Lizard) -> Bool {
+  labels = ["far front", "near front", "near back", "far back"]
+  [0, 1, 2, 3].any(foot => {
+    lizard.toes[foot] == hottest_of(lizard)
+      and words.ends_with(", the {labels[foot]} foot at {in_degrees(lizard.toes[foot])}.")
+  })
+}
+
+// Checks a caption's names and figures against the frames themselves.
+fn check_caption(played: Tournament, minute: Size, incident: Incident) {
+  frames = played.replay
+  frame = frames[minute]
+  names = [played.closest.west, played.closest.east].map(each => played.field[each.entrant].name)
+  words = caption(played, minute, incident)
+  match incident {
+    :start => expect words.contains(" {names[0]} takes the west side and {names[1]} the east,")
+    :finds_shade => expect words.starts_with("{names[0]} has a foot in the shade of {names[1]}.")
+    :loses_shade => {
+      expect words == "The shadow of {names[1]} slips off {names[0]}. No more free shade."
+      expect not frames[minute..].any(later => later.is_in_rivals_shade(:west))
+    }
+    :leans(_) => {
+      side = if frame.west.is_leaning() { 0 } else { 1 }
+      expect words == "{names[side]} leans on {names[1 - side]}, who takes the weight."
+    }
+    :both_lean => expect words.starts_with("Now each leans on the other.")
+    :eleven_oclock => expect Foot.all.any(foot => {
+      spot = frame.west.figure().on_dune(foot.point())
+      was_trodden = frames[1..=60].any(earlier => {
+        earlier.west.steps_back == frame.west.steps_back and earlier.west.on_sand()[Int(foot)]
+      })
+
+      heat = bout.sand_history(spot, frames)[60]
+      was_trodden and words.contains(" but {names[0]} has a footprint at {in_degrees(heat)}.")
+    })
+    :feels_heat(_) => expect Side.all.any(side => {
+      hottest_of(frame.lizard(side)) >= hottest_of(frame.lizard(side.other()))
+        and words.starts_with("{names[Int(side)]} ")
+        and names_hottest_foot(words, frame.lizard(side))
+    })
+    :betrays(_) | :betrays_fatally(_) => {
+      victim: Side = if frame.west.steps_back == 0 { :west } else { :east }
+      traitor = names[1 - Int(victim)]
+      before = in_degrees(hottest_of(frames[minute - 1].lizard(victim)))
+      expect words
+        == if incident is :betrays(_) {
+          "Betrayal! {traitor} steps aside, and down goes {names[Int(victim)]}."
+        } else {
+          "THE FATAL BETRAYAL. {traitor} steps aside. {names[Int(victim)]}, already at {before}, is left leaning on air and never recovers."
+        }
+    }
+    :leans_on_air(side) =>
+      expect words == "{names[Int(side)]} leans, finds no support, and topples."
+    :overbalances(side) => {
+      lifted = 4 - frame.lizard(side).stance.planted.count(is_planted => is_planted)
+      expect words.starts_with("{names[Int(side)]} lifts {lifted} feet that can’t be spared,")
+    }
+  }
+}
+
+// Checks all of a replay's captions, and returns their incidents.
+fn check_captions(played: Tournament) -> List<Incident> {
+  var incidents = List<Incident>()
+  for minute, news in by_minute(played.replay) {
+    for incident in news { check_caption(played, minute, incident) }
+    incidents.extend(news)
+  }
+
+  last = played.replay[played.replay.size - 1]
+  lead = hottest_of(last.east) - hottest_of(last.west)
+  if lead != 0 {
+    loser: Side = if lead > 0 { :east } else { :west }
+    names = Side.all.map(side => played.field[played.closest.showing(side).entrant].name)
+    ending = " {names[1 - Int(loser)]} wins by {in_degrees(lead.abs())}."
+    dive =
+      dive_caption(played, last).strip_suffix(ending) else panic("it doesn't end with {ending}")
+    expect dive.starts_with("{names[Int(loser)]} dives,")
+    expect names_hottest_foot(dive, last.lizard(loser))
+  }
+
+  incidents
+}
+
+test "every kind of caption has the right names and figures, from either side" {
+  seen = samples.every_duel().flat_map(played => check_captions(played))
+  var kinds: List<Incident> = [:start, :finds_shade, :loses_shade, :both_lean, :eleven_oclock]
+  kinds.append([3600, 4000, 4300].map(mark => Incident.feels_heat(mark)))
+  for side in Side.all {
+    kinds.append([:leans(side), :betrays(side), :betrays_fatally(side)])
+    kinds.append([:leans_on_air(side), :overbalances(side)])
+  }
+
+  expect kinds.filter(kind => not seen.has(kind)) == []
+}
+
+test "the captions are right for any two rules" (ann: Rule, bob: Rule) {
+  _ = check_captions(samples.duel_of(ann, bob))
+}
+
+test "the shade isn't called lost while the lizard can still step back into it" {
+  frames = frames_of("step closer unless shaded; swap diagonals", "step closer; swap diagonals")
+  expect frames[44..47].map(frame => frame.is_in_rivals_shade(:west)) == [true, false, true]
+  expect not by_minute(frames).any(news => news.has(:loses_shade))
 }

@@ -1,0 +1,44 @@
+// Matches for the tests of what's printed and drawn. Generated rules mostly fall over at once, so
+// these are written by hand, to have every kind of incident from both sides of the crest.
+import ./entries { Entrant }
+import ./rule { Rule }
+import ./tournament { Tournament }
+
+pub const cast: List<Text> = [
+  "swap diagonals",
+  "plant all",
+  "lean",
+  "lift the hottest 3 if sun above 62; step aside; swap diagonals",
+  "step closer; swap diagonals",
+  "step closer if not shaded and sun above 68; swap diagonals",
+  "lean if touching; step closer; lift the hottest",
+  "lean if touching and falls below 1; step closer; lift the hottest",
+  "step aside if leaned on; step closer; swap diagonals if held above 1",
+  "step aside if leaned on and heat above 44; lean if touching; step closer; lift the hottest",
+  "step aside if leaned on and heat above 42; lean if touching; step closer; lift the hottest",
+  "lift the hottest 4 if leaned on; step closer; swap diagonals",
+  "step aside if leaned on and not shaded and rival falls below 1; lean if touching; step closer; lift the hottest",
+]
+
+pub fn duel(ann: Str, bob: Str) -> Tournament {
+  tournament.play(entries.parse("Ann: {ann}\nBob: {bob}"))
+}
+
+pub fn duel_of(ann: Rule, bob: Rule) -> Tournament {
+  tournament.play([
+    Entrant { name: "Ann", wording: "", rule: ann },
+    Entrant { name: "Bob", wording: "", rule: bob },
+  ])
+}
+
+pub fn every_duel() -> List<Tournament> {
+  var duels = List<Tournament>()
+  for index, ann in cast {
+    for bob in cast[index..] { duels.push(duel(ann, bob)) }
+  }
+
+  duels
+}
+
+// Writes hundredths of a degree as the page should, without the page's own helper.
+pub fn in_degrees(heat: Int) -> Text { "{(F64(heat) / 100.0).to_fixed(2)}°" }
