@@ -1,6 +1,6 @@
 import ./entries
 import ./rule { Rule }
-import ./samples { in_degrees }
+import ./samples { hottest_of, in_degrees }
 
 const leaner = "lean if touching; step closer; lift the hottest"
 const brutus = "step aside if leaned on and heat above 44; {leaner}"
@@ -85,8 +85,6 @@ test "a betrayal isn't fatal if the loser is ever as cool again" {
   expect by_minute(frames)[minute] == [:betrays(:east)]
 }
 
-fn hottest_of(lizard: Lizard) -> Int { lizard.toes.max() else panic("it has feet") }
-
 // Whether the words end by naming one of the lizard's hottest feet, and its temperature.
 fn names_hottest_foot(words: Str, lizard: Lizard) -> Bool {
   labels = ["far front", "near front", "near back", "far back"]
@@ -100,7 +98,7 @@ fn names_hottest_foot(words: Str, lizard: Lizard) -> Bool {
 fn check_caption(played: Tournament, minute: Size, incident: Incident) {
   frames = played.replay
   frame = frames[minute]
-  names = [played.closest.west, played.closest.east].map(each => played.field[each.entrant].name)
+  names = Side.all.map(side => samples.name_on(played, side))
   words = caption(played, minute, incident)
   match incident {
     :start => expect words.contains(" {names[0]} takes the west side and {names[1]} the east,")
@@ -160,7 +158,7 @@ fn check_captions(played: Tournament) -> List<Incident> {
   lead = hottest_of(last.east) - hottest_of(last.west)
   if lead != 0 {
     loser: Side = if lead > 0 { :east } else { :west }
-    names = Side.all.map(side => played.field[played.closest.showing(side).entrant].name)
+    names = Side.all.map(side => samples.name_on(played, side))
     ending = " {names[1 - Int(loser)]} wins by {in_degrees(lead.abs())}."
     dive =
       dive_caption(played, last).strip_suffix(ending) else panic("it doesn't end with {ending}")

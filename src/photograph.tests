@@ -1,5 +1,8 @@
 import html
 import ./entries
+import ./page
+import ./samples { hottest_of, in_degrees }
+import ./viewer { Mark, Viewer, the_one }
 
 fn treachery() -> Tournament {
   tournament.play(entries.parse("""
@@ -71,4 +74,104 @@ test "the scoreboard says what each lizard is doing" {
   expect status(frames[frames.size - 1], :west, is_dive: true).ends_with(" · under the sand")
   expect status(frames[frames.size - 1], :east, is_dive: true).ends_with(" · the winner")
   expect [0, 65, 120].map(minute => clock(minute)) == ["10:00", "11:05", "12:00"]
+}
+
+// Returns what the scoreboard should say under a lizard's name.
+fn reading(own: bout.Lizard, rival: bout.Lizard, is_dive: Bool) -> Text {
+  heat = in_degrees(hottest_of(own))
+  if is_dive {
+    return "{heat} · {if hottest_of(own) < hottest_of(rival) { "the winner" } else { "under the sand" }}"
+  }
+
+  if own.minutes_down > 0 { return "{heat} · toppled · 0 feet up" }
+  feet = ["4 feet", "3 feet", "2 feet", "1 foot", "0 feet"][own.stance.planted.count(foot => foot)]
+  if own.stance.posture != :upright { return "{heat} · leaning · {feet} up" }
+  "{heat} · {if rival.is_leaning() { "leaned on" } else { "standing" }} · {feet} up"
+}
+
+fn outline_of_picture(marks: [Mark]) -> Mark {
+  the_one(marks, mark => mark.is_a("rect", [("fill", "none")]))
+}
+
+// Returns the text over the picture's width and between two heights, which are from its top edge.
+// It's in columns from the left, and each of those is read downward.
+fn text_between(marks: [Mark], from: Int, to: Int) -> List<Mark> {
+  corner = outline_of_picture(marks).spot()
+  marks
+    .filter(mark => {
+      mark.is_a("text")
+        and F64(from) < mark.anchor().y - corner.y < F64(to)
+        and mark.anchor().x - corner.x <= F64(width)
+    })
+    .sorted_by(mark => (mark.anchor().x, mark.anchor().y))
+}
+
+fn check_scoreboard(played: Tournament, shot: Size, marks: [Mark]) {
+  frame = samples.frame_in(played, shot)
+  is_dive = shot == played.replay.size
+  expect text_between(marks, -board_height, 0).map(mark => Text(mark.words())) == [
+    "West: {samples.name_on(played, :west)}",
+    reading(frame.west, frame.east, is_dive),
+    "{(600 + frame.minute) / 60}:{(frame.minute % 60).zero_pad(2)}",
+    "minute {frame.minute}",
+    "East: {samples.name_on(played, :east)}",
+    reading(frame.east, frame.west, is_dive),
+  ]
+}
+
+fn check_exclamations(played: Tournament, shot: Size, marks: [Mark]) {
+  frame = samples.frame_in(played, shot)
+  crest = outline_of_picture(marks).spot(F64(width / 2)).x
+  var expected = List<(Side, Text)>()
+  for side in Side.all {
+    own = frame.lizard(side)
+    if shot < played.replay.size {
+      if own.minutes_down > 0 { expected.push((side, "FLOP!")) }
+    } else if hottest_of(own) >= hottest_of(frame.lizard(side.other())) {
+      expected.push((side, "DIVE!"))
+    }
+  }
+
+  expect expected == text_between(marks, 0, height).map(mark => {
+    (if mark.anchor().x < crest { Side.west } else { Side.east }, Text(mark.words()))
+  })
+}
+
+// The caption is the latest news, and it's red just when that's a betrayal.
+fn check_caption(played: Tournament, shot: Size, marks: [Mark]) {
+  lines = text_between(marks, height, height + 200).filter(mark => mark.get("font-size") == "20")
+  words = lines.map(line => line.words()).join(" ")
+  if shot == played.replay.size {
+    expect words == "{shot - 1}′ {incidents.dive_caption(played, played.replay[shot - 1])}"
+    return
+  }
+
+  news = incidents.by_minute(played.replay)
+  minute = news[..=shot].find_last_where(now => not now.is_empty()) else panic("it has a start")
+  told = news[minute].map(incident => incidents.caption(played, minute, incident))
+  expect words == "{minute}′ {told.join(" ")}"
+  expect lines.all(line => (line.get("fill") == red) == words.contains(" steps aside"))
+}
+
+test "the saved page has each minute's scoreboard, exclamations and caption, in turn" {
+  (ann, bob) = each(samples.pictured)
+  played = samples.duel(ann, bob)
+  shown = Viewer(page.render(played))
+  expect shown.shots().size == played.closest.minutes + 2
+  for shot, time in shown.shots() {
+    marks = shown.seen_at(time)
+    check_scoreboard(played, shot, marks)
+    check_exclamations(played, shot, marks)
+    check_caption(played, shot, marks)
+  }
+}
+
+test "the pictured samples have all that they say they have" {
+  duels = samples.pictured.map(((ann, bob)) => samples.duel(ann, bob))
+  fatal = duels.filter(played => incidents.fatal_betrayal(played.replay) is not none)
+  expect Side.all.all(side => fatal.any(played => played.closest.winner == side))
+  expect duels.any(played => played.closest.winner is none)
+  lizards = duels.flat_map(played => played.replay).flat_map(frame => [frame.west, frame.east])
+  expect lizards.any(lizard => lizard.stance.planted == [false; 4])
+  expect lizards.any(lizard => lizard.steps_back == 3)
 }

@@ -1,7 +1,9 @@
 // Matches for the tests of what's printed and drawn. Generated rules mostly fall over at once, so
 // these are written by hand, to have every kind of incident from both sides of the crest.
+import ./bout { Frame, Lizard }
 import ./entries { Entrant }
 import ./rule { Rule }
+import ./sand { Side }
 import ./tournament { Tournament }
 
 pub const cast: List<Text> = [
@@ -39,6 +41,33 @@ pub fn every_duel() -> List<Tournament> {
 
   duels
 }
+
+// Drawing a page takes a while, so these few have all that a picture can show between them: a fatal
+// betrayal from each side, a fall with no foot down, a walk to the foot of the dune and a dead
+// heat.
+pub const pictured: List<(Text, Text)> = [
+  (cast[6], cast[10]),
+  (cast[6], cast[8]),
+  (cast[6], cast[11]),
+  (cast[3], cast[4]),
+  (
+    "hold if sun above 67; swap diagonals if held above 1",
+    "hold if sun above 67; swap diagonals if held above 0",
+  ),
+]
+
+// Returns the frame for a shot of the replay. The last is seen again, for the dive.
+pub fn frame_in(played: Tournament, shot: Size) -> Frame {
+  played.replay[min(shot, played.replay.size - 1)]
+}
+
+// Returns the name of the lizard on one side of the replay, without the page's own helper.
+pub fn name_on(played: Tournament, side: Side) -> Str {
+  showing = if side is :west { played.closest.west } else { played.closest.east }
+  played.field[showing.entrant].name
+}
+
+pub fn hottest_of(lizard: Lizard) -> Int { lizard.toes.max() else panic("it has feet") }
 
 // Writes hundredths of a degree as the page should, without the page's own helper.
 pub fn in_degrees(heat: Int) -> Text { "{(F64(heat) / 100.0).to_fixed(2)}°" }
