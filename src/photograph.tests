@@ -2,7 +2,7 @@ import html
 import ./entries
 import ./page
 import ./samples { hottest_of, in_degrees }
-import ./viewer { Mark, Viewer, the_one }
+import ./viewer { Mark, Viewer }
 
 fn treachery() -> Tournament {
   tournament.play(entries.parse("""
@@ -89,14 +89,10 @@ fn reading(own: bout.Lizard, rival: bout.Lizard, is_dive: Bool) -> Text {
   "{heat} · {if rival.is_leaning() { "leaned on" } else { "standing" }} · {feet} up"
 }
 
-fn outline_of_picture(marks: [Mark]) -> Mark {
-  the_one(marks, mark => mark.is_a("rect", [("fill", "none")]))
-}
-
 // Returns the text over the picture's width and between two heights, which are from its top edge.
 // It's in columns from the left, and each of those is read downward.
 fn text_between(marks: [Mark], from: Int, to: Int) -> List<Mark> {
-  corner = outline_of_picture(marks).spot()
+  corner = viewer.picture_edge(marks).spot()
   marks
     .filter(mark => {
       mark.is_a("text")
@@ -121,7 +117,7 @@ fn check_scoreboard(played: Tournament, shot: Size, marks: [Mark]) {
 
 fn check_exclamations(played: Tournament, shot: Size, marks: [Mark]) {
   frame = samples.frame_in(played, shot)
-  crest = outline_of_picture(marks).spot(F64(width / 2)).x
+  crest = viewer.crest(marks).x
   var expected = List<(Side, Text)>()
   for side in Side.all {
     own = frame.lizard(side)

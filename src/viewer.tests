@@ -176,3 +176,19 @@ pub fn the_one(marks: [Mark], is_wanted: fn(Mark) -> Bool) -> Mark {
   expect found.size == 1
   found[0]
 }
+
+// Returns the rectangle around the photograph.
+pub fn picture_edge(marks: [Mark]) -> Mark {
+  the_one(marks, mark => mark.is_a("rect", [("fill", "none")]))
+}
+
+// Returns the middle of the crest, which is halfway across the photograph and 42 units down.
+pub fn crest(marks: [Mark]) -> Spot {
+  edge = picture_edge(marks)
+  edge.spot(numbers(edge.get("width"))[0] / 2.0, 42.0 * 6.0)
+}
+
+// Returns where a spot is on the dune, in its own units east and north of the crest's middle.
+pub fn Spot.on_dune(self, crest: Spot) -> (F64, F64) {
+  ((@x - crest.x) / 6.0, (crest.y - @y) / 6.0)
+}
