@@ -171,3 +171,32 @@ test "the pictured samples have all that they say they have" {
   expect lizards.any(lizard => lizard.stance.planted == [false; 4])
   expect lizards.any(lizard => lizard.steps_back == 3)
 }
+
+fn appearance(marks: [Mark]) -> List<(Text, viewer.Spot)> {
+  marks.map(
+    mark => ("{mark.words()} {mark.get("d")} {mark.get("stroke-width")}", mark.spot(1.0, 1.0))
+  )
+}
+
+test "where nothing moves, the page is as at the fatal betrayal, or else the last minute" {
+  (ann, bob) = each(samples.pictured)
+  played = samples.duel(ann, bob)
+  shown = Viewer(page.render(played))
+  minute = incidents.fatal_betrayal(played.replay) else played.closest.minutes
+  expect appearance(shown.seen_at(none)) == appearance(shown.seen_at(shown.shots()[minute]))
+}
+
+test "the key shows the dots that the picture uses for each temperature" {
+  shown = Viewer(page.render(treachery()))
+  marks = shown.seen_at(none)
+  start = marks.find_where(mark => mark.words() == "Sand") else panic("no key")
+  entries = marks[start..start + 14].map(mark => {
+    Text(if mark.is_a("text") { mark.words() } else { mark.get("stroke-width") })
+  })
+
+  var expected: List<Text> = ["Sand"]
+  for heat in [50, 65, 80] { expected.append([halftone.sand_dot(heat * 100), "{heat}°"]) }
+  expected.push("Toes")
+  for heat in [30, 38, 45] { expected.append([halftone.toe_dot(heat * 100), "{heat}°"]) }
+  expect entries == expected
+}
