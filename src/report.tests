@@ -1,4 +1,6 @@
 import ./entries
+import ./samples { hottest_of, in_degrees, name_on }
+import ./sand { Side }
 
 fn play_form(form: Str) -> Tournament { tournament.play(entries.parse(form)) }
 
@@ -41,4 +43,144 @@ test "a title that's won on heat difference says so" {
   played = play_form("A: swap diagonals\nB: step closer; swap diagonals")
   difference = degrees(played.standings[0].heat_difference)
   expect paragraphs(played)[0].contains("only on heat difference, +{difference} to -{difference}.")
+}
+
+fn counted(count: Int, noun: Str) -> Text { "{count} {noun}{if count == 1 { "" } else { "s" }}" }
+
+fn score(row: Standing) -> Int { 2 * row.won + row.drawn }
+
+fn check_the_title(played: Tournament, words: Str) {
+  [first, second, ..] = played.standings else panic("there's a field")
+  if second.rank == 1 {
+    level = played.standings.count(row => row.rank == 1)
+    expect subhead(played).ends_with("; {level} lizards share the title")
+    expect words.starts_with("Nothing could separate {level} lizards ")
+    expect words.contains(" each on {counted(score(first), "point")}.")
+    return
+  }
+
+  champion = played.field[first.entrant].name
+  runner_up = played.field[second.entrant].name
+  expect subhead(played)
+    .ends_with("; {champion} takes the title with {counted(score(first), "point")}")
+  expect words.starts_with(
+    "{champion} is the Noon Dune champion, winning {first.won} of {2 * (played.field.size - 1)} matches "
+  )
+  expect words.contains(
+    if score(first) == score(second) {
+      " ahead of {runner_up} only on heat difference, {signed_degrees(first.heat_difference)} to {signed_degrees(second.heat_difference)}."
+    } else {
+      " {counted(score(first) - score(second), "point")} clear of {runner_up}."
+    }
+  )
+  expect words.contains(
+    if first.betrayals == 0 {
+      " betrayed nobody,"
+    } else {
+      " included {counted(first.betrayals, "betrayal")},"
+    }
+  )
+}
+
+fn check_the_closest_match(played: Tournament, words: Str) {
+  west = name_on(played, :west)
+  east = name_on(played, :east)
+  leaners =
+    played.replay.map(frame => [frame.west, frame.east].count(lizard => lizard.is_leaning()))
+  expect words.starts_with("The crowd will remember {west} and {east}, pictured, ")
+  expect words.contains(
+    if leaners.has(2) {
+      " propped each other up for {counted(leaners.count(count => count == 2), "minute")},"
+    } else if leaners.has(1) {
+      " the other the work for {counted(leaners.sum(), "minute")}."
+    } else {
+      " got no support "
+    }
+  )
+
+  end = played.replay.size - 1
+  lead = hottest_of(played.replay[end].east) - hottest_of(played.replay[end].west)
+  if lead == 0 {
+    expect headline(played) == "Dead heat on the dune!"
+    expect subhead(played).starts_with("{west} and {east} dive as one;")
+    expect words.contains(" In minute {end} they dived together,")
+    return
+  }
+
+  (winner, loser) = if lead > 0 { (west, east) } else { (east, west) }
+  margin = in_degrees(lead.abs())
+  expect subhead(played).starts_with("{loser} loses the day’s closest match by {margin};")
+  if incidents.fatal_betrayal(played.replay) is some(minute) {
+    soon = if minute == end { "within the minute" } else { "by minute {end}" }
+    expect headline(played) == "Et tu, {winner}?"
+    expect words.contains(" Then, in minute {minute}, {winner} remembered ")
+    expect words.ends_with(" {loser} hit the sand, and was under it {soon}, beaten by {margin}.")
+  } else {
+    expect headline(played)
+      == if lead.abs() < 100 { "{winner} by a toe!" } else { "{winner} keeps cool" }
+    expect words.ends_with(" It was {loser} who dived, in minute {end}, beaten by {margin}.")
+  }
+}
+
+fn check_the_falls(played: Tournament, words: Str) {
+  falls = played.results.sum(result => result.west.falls + result.east.falls)
+  expect words.starts_with("Nobody fell over") == (falls == 0)
+  if falls == 0 { return }
+
+  rows = played.standings
+  expect rows.any(row => {
+    name = played.field[row.entrant].name
+    rows.all(other => other.falls <= row.falls)
+      and words.starts_with("The day saw {counted(falls, "fall")}, {row.falls} of them by {name}.")
+  })
+
+  expect rows.any(row => {
+    name = played.field[row.entrant].name
+    rows.all(other => other.betrayals <= row.betrayals)
+      and words.contains(
+        if row.betrayals == 0 {
+          ". There was not one betrayal "
+        } else {
+          ". {name}, with {counted(row.betrayals, "betrayal")},"
+        }
+      )
+  })
+}
+
+fn check_the_pitch(played: Tournament, words: Str) {
+  count = played.field.size
+  west_wins = played.results.count(result => result.winner == Side.west)
+  expect words.contains(" won {west_wins} of the {count * (count - 1)} matches;")
+  expect played.results.any(result => {
+    pair = "{played.field[result.west.entrant].name} and {played.field[result.east.entrant].name}"
+    played.results.all(other => other.minutes <= result.minutes)
+      and words.ends_with(" longer than {pair}, at {result.minutes} minutes.")
+  })
+}
+
+fn check_report(played: Tournament) {
+  story = paragraphs(played)
+  check_the_title(played, story[0])
+  check_the_closest_match(played, story[1])
+  check_the_falls(played, story[2])
+  check_the_pitch(played, story[3])
+
+  last = played.standings[played.field.size - 1]
+  expect story.size == if last.rank == 1 { 4 } else { 5 }
+  if last.rank > 1 {
+    name = played.field[last.entrant].name
+    expect story[4].starts_with("{name}, at the bottom on {counted(score(last), "point")},")
+  }
+}
+
+test "every name and figure in the report is the matches', for each sample" {
+  for played in samples.every_duel() { check_report(played) }
+  for (ann, bob) in samples.pictured { check_report(samples.duel(ann, bob)) }
+  check_report(samples.whole_cast())
+}
+
+type Picks = List<u8> where 2 <= it.size <= 5
+
+test "every name and figure in the report is the matches', for a larger field" (picks: Picks) {
+  check_report(samples.field_of(picks.map(pick => Size(pick))))
 }

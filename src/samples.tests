@@ -33,6 +33,15 @@ pub fn duel_of(ann: Rule, bob: Rule) -> Tournament {
   ])
 }
 
+// Plays a field of these members of the cast, who are named L0, L1 and so on.
+pub fn field_of(picks: [Size]) -> Tournament {
+  lines = List.filled_by(picks.size, index => "L{index}: {cast[picks[index] % cast.size]}")
+  tournament.play(entries.parse(lines.join("\n")))
+}
+
+// This is more lizards than fit across the grid of results.
+pub fn whole_cast() -> Tournament { field_of(List.filled_by(cast.size, index => index)) }
+
 pub fn every_duel() -> List<Tournament> {
   var duels = List<Tournament>()
   for index, ann in cast {
