@@ -44,6 +44,30 @@ test "every question" {
   expect parse_question("{measure.words} below 0.5") == :below(measure, 0.5)
 }
 
+// The two tests above take their words from the tables, so they'd pass if two were swapped.
+test "each word means what README.md says" {
+  motions = ["lean", "step closer", "step aside", "stay"].map(words => parse_action(words))
+  expect motions == [:motion(:lean), :motion(:step_closer), :motion(:step_aside), :motion(:stay)]
+  expect parse_action("hold") == :footwork(:hold)
+
+  feet = ["far front", "near front", "near back", "far back"]
+  for index, foot in [Foot.far_front, :near_front, :near_back, :far_back] {
+    var planted = balance.all_planted
+    planted[Int(foot)] = false
+    expect parse_action("lift {feet[index]}") == :footwork(:stand_on(planted))
+  }
+
+  flags = ["touching", "leaning", "leaned on", "shaded", "rival down"]
+  for index, flag in [Flag.touching, :leaning, :leaned_on, :shaded, :rival_down] {
+    expect parse_question(flags[index]) == :flag(flag)
+  }
+
+  measures = ["heat", "held", "gap", "sun", "falls", "rival falls", "rival lifts"]
+  for index, measure in [Measure.heat, :held, :gap, :sun, :falls, :rival_falls, :rival_lifts] {
+    expect parse_question("{measures[index]} above 1") == :above(measure, 1.0)
+  }
+}
+
 test "a rule can't ask about the rival's toes" {
   expect complaint("A: lean if rival heat above 40")
     .starts_with("1: a lizard can't sense 'rival heat above 40'. Try touching, ")

@@ -42,6 +42,40 @@ test "the page is saved where it's asked for, but never over a form" with scenar
   })
 }
 
+test "what's saved and printed is the championship of every form, in place of any old page"
+    with scenarios {
+  with_tool(() => {
+    late = "Leaner: lean if touching; step closer; lift the hottest"
+    write_file("late", late)
+    write_file("sports-page.svg", "yesterday's news")
+    played = tournament.play(entries.parse("{duel}{late}"))
+    expect run_command("--no-roster duel late").stdout.starts_with(standings.as_text(played))
+    expect read_file("sports-page.svg") == page.render(played)
+  })
+}
+
+test "no form is overwritten, even one that has the page's usual name" with scenarios {
+  with_tool(() => {
+    write_file("sports-page.svg", "Gus: hold")
+    forms = each("duel sports-page.svg", "sports-page.svg duel")
+    expect run_command("--no-roster {forms}")
+      == refusal(2, "the page would overwrite sports-page.svg")
+    expect read_file("sports-page.svg") == "Gus: hold"
+  })
+}
+
+test "a run that's refused leaves the old page" with scenarios {
+  with_tool(() => {
+    write_file("sports-page.svg", "yesterday's news")
+    write_file("impostor", "BRUTUS: hold")
+    write_file("hermit", "Gus: hold")
+    expect run_command("impostor") == refusal(1, "impostor:1: BRUTUS is already entered")
+    expect run_command("--no-roster hermit") == refusal(1, "it takes at least two lizards")
+    expect run_command("--no-such-option").exit_code == 2
+    expect read_file("sports-page.svg") == "yesterday's news"
+  })
+}
+
 test "a field that can't play is refused" with scenarios {
   with_tool(() => {
     expect run_command("--no-roster") == refusal(1, "it takes at least two lizards")

@@ -12,3 +12,14 @@ code=0
 "$PROGRAM" cheat.txt 2> complaint || code=$?
 test "$code" = 1
 grep -q "cheat.txt:1: a lizard can't sense" complaint
+
+# A form is safe from the page under any of its names.
+cp mine.txt before.txt
+ln -s mine.txt soft.svg
+ln mine.txt hard.svg
+for alias in soft.svg hard.svg; do
+  code=0
+  "$PROGRAM" mine.txt -o "$alias" 2> complaint || code=$?
+  test "$code" = 2
+  cmp "$alias" before.txt
+done
