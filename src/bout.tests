@@ -122,3 +122,20 @@ test "held counts the minutes on the same feet, and a fall is spent on all four"
   expect frames[3..9].map(frame => frame.west.minutes_down) == [0, 0, 1, 2, 3, 0]
   expect frames[3..9].map(frame => frame.senses(:west).minutes_held) == [3, 4, 1, 2, 3, 1]
 }
+
+// `play` claims this too, but a test can show the minute that went wrong.
+test "each lizard does what its own rule chose, before it could know its rival's move" {
+  dodger = "step aside if leaned on and sun above {each(60, 68, 78)}; {leaner}"
+  field = entries.parse("Leaner: {leaner}\nDodger: {dodger}")
+  rules = each([field[0].rule, field[1].rule], [field[1].rule, field[0].rule])
+  frames = play(rules[0], rules[1])
+  for minute in 1..frames.size {
+    for side in Side.all {
+      lizard = frames[minute].lizard(side)
+      if lizard.minutes_down > 1 { continue }
+      move = rules[Int(side)].decide(frames[minute - 1].senses(side))
+      expect (minute, lizard.stance.planted) == (minute, move.planted)
+      expect (lizard.stance.posture != :upright) == (move.motion == :lean)
+    }
+  }
+}

@@ -17,6 +17,12 @@ test "only changes are written, at the times of their shots" {
     .ends_with("keyTimes='0;0.5;0.75;1' values='1;1;2;2'/>")
 }
 
+test "an animation lasts as long as the film, and then starts again" {
+  expect three_shots.cut("r", ["1", "1", "2"])
+    .text()
+    .contains(" dur='1000ms' repeatCount='indefinite' ")
+}
+
 test "where nothing moves, the still is shown" {
   expect three_shots.shown(shot => shot == 2, "").text().starts_with("<g display='inline'>")
   expect three_shots.shown(shot => shot == 0, "").text().starts_with("<g display='none'>")

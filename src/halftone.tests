@@ -35,6 +35,12 @@ test "a hotter dot is never smaller, on either scale" {
   }
 }
 
+test "three degrees always show on the sand, two on a toe, and near the dive a quarter of one" {
+  for heat in sand.coolest..=sand.hottest - 300 { expect sand_dot(heat + 300) != sand_dot(heat) }
+  for heat in toes.breeze..toes.unbearable { expect toe_dot(heat + 200) != toe_dot(heat) }
+  for heat in 4000..toes.unbearable { expect toe_dot(heat + 25) != toe_dot(heat) }
+}
+
 // The sand's dots are the only ones that are drawn around the crest itself.
 fn ground_in(marks: [Mark]) -> List<Mark> {
   crest = viewer.crest(marks)

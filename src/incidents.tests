@@ -119,11 +119,23 @@ fn check_caption(played: Tournament, minute: Size, incident: Incident) {
       })
 
       heat = bout.sand_history(spot, frames)[60]
-      was_trodden and words.contains(" but {names[0]} has a footprint at {in_degrees(heat)}.")
+      is_coolest = Foot.all.all(other => {
+        heat <= bout.sand_history(frame.west.figure().on_dune(other.point()), frames)[60]
+      })
+
+      was_trodden
+        and is_coolest
+        and words.contains(" but {names[0]} has a footprint at {in_degrees(heat)}.")
     })
-    :feels_heat(_) => expect Side.all.any(side => {
+    :feels_heat(mark) => expect Side.all.any(side => {
+      remark = match mark {
+        3600 => "is warming up"
+        4000 => "is pretending not to notice"
+        else => "has started looking at the sand"
+      }
+
       hottest_of(frame.lizard(side)) >= hottest_of(frame.lizard(side.other()))
-        and words.starts_with("{names[Int(side)]} ")
+        and words.starts_with("{names[Int(side)]} {remark},")
         and names_hottest_foot(words, frame.lizard(side))
     })
     :betrays(_) | :betrays_fatally(_) => {
@@ -189,4 +201,36 @@ test "the shade isn't called lost while the lizard can still step back into it" 
   frames = frames_of("step closer unless shaded; swap diagonals", "step closer; swap diagonals")
   expect frames[44..47].map(frame => frame.is_in_rivals_shade(:west)) == [true, false, true]
   expect not by_minute(frames).any(news => news.has(:loses_shade))
+}
+
+test "lesser news is told once, in the first minute that it's true, unless that has other news" {
+  for played in samples.every_duel() {
+    frames = played.replay
+    news = by_minute(frames)
+    var firsts: List<(Incident, Size?)> = [
+      (:both_lean, frames.find_where(frame => frame.west.is_leaning() and frame.east.is_leaning())),
+      (
+        :leans(:west),
+        frames.find_where(frame => frame.west.is_leaning() and not frame.east.is_leaning()),
+      ),
+      (
+        :leans(:east),
+        frames.find_where(frame => frame.east.is_leaning() and not frame.west.is_leaning()),
+      ),
+      (:finds_shade, frames.find_where(frame => frame.is_in_rivals_shade(:west))),
+      (:eleven_oclock, frames.find_where(frame => frame.minute == 60)),
+    ]
+    for mark in [3600, 4000, 4300] {
+      first =
+        frames.find_where(frame => max(hottest_of(frame.west), hottest_of(frame.east)) >= mark)
+      firsts.push((:feels_heat(mark), first))
+    }
+
+    for (incident, first) in firsts {
+      if first is some(minute) { expect not news[minute].is_empty() }
+      for minute, now in news {
+        if now.has(incident) { expect first == minute and now.size == 1 }
+      }
+    }
+  }
 }

@@ -31,7 +31,8 @@ test "a field of one's own" with scenarios {
 
 test "the page is saved where it's asked for, but never over a form" with scenarios {
   with_tool(() => {
-    expect run_command("--no-roster duel -o mine.svg").exit_code == 0
+    saved = run_command("--no-roster duel -o mine.svg")
+    expect saved.exit_code == 0 and saved.stdout.contains("Open mine.svg in a browser")
     expect read_file("sports-page.svg") is none
     expect run_command("--no-roster duel").exit_code == 0
     expect read_file("sports-page.svg") is some(svg) and svg.starts_with("<svg")

@@ -108,6 +108,13 @@ test "each figure in the standings is under its own heading, on the page and in 
   }
 }
 
+test "lizards that are level are printed with the same rank" {
+  played = samples.field_of([1, 0, 0])
+  text = printed(render(played))
+  expect text.contains("|1|L1|") and text.contains("|1|L2|") and text.contains("|3|L0|")
+  expect standings.as_text(played).lines()[1..].map(line => line[..1]) == ["1", "1", "3"]
+}
+
 test "a grid that's cut into strips has each result under and beside the right names" {
   played = samples.whole_cast()
   shown = Viewer(render(played))

@@ -92,6 +92,10 @@ fn Half.check_body(self, lizard: Lizard) {
 fn Half.check_feet(self, lizard: Lizard) {
   paws = @starting("M0 0h0")
   expect paws.size == 4
+
+  // Each leg is a curve through three points, and ends at its paw.
+  ankles = @having("path", [("stroke-width", "15")])[0].spots("d").chunks(3).map(leg => leg[2])
+  expect ankles == paws.map(paw => paw.spot())
   for index, (inward, forward) in feet {
     (x, y) = paws[index].spot().on_dune(@crest)
     is_on_spot = (x, y) == beside(lizard, inward, forward)
