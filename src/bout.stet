@@ -24,7 +24,12 @@ pub data Lizard {
 pub fn Lizard.is_down(self) -> Bool { @minutes_down > 0 }
 pub fn Lizard.just_toppled(self) -> Bool { @minutes_down == 1 }
 pub fn Lizard.is_leaning(self) -> Bool { @stance.posture is :leaning_on_rival and not @is_down() }
-pub fn Lizard.hottest_toe(self) -> ToeHeat { toes.hottest(@toes) }
+
+pub fn Lizard.hottest_toe(self) -> ToeHeat {
+  claim @toes.has(result) and every toe in @toes { toe <= result }
+
+  toes.hottest(@toes)
+}
 
 // A fallen lizard scrabbles at the sand with all four feet.
 pub fn Lizard.on_sand(self) -> Planted {
