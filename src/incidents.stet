@@ -152,13 +152,10 @@ pub fn by_minute(frames: [Frame]) -> List<List<Incident>> {
 
   var all: List<List<Incident>> = [[:start]], seen = List<Incident>()
   for minute in 1..frames.size {
-    invariant all.size == minute and all[0] == [Incident.start]
     invariant every done in 1..minute { is_true_news(frames, done, all[done]) }
 
     var now = falls_in(frames, minute)
     for state in states_in(frames, minute) {
-      invariant is_true_news(frames, minute, now)
-
       if now.is_empty() and not seen.has(state) { now.push(state) }
       seen.push_unique(state)
     }

@@ -181,6 +181,7 @@ pub fn Rule.decide(self, senses: Senses) -> Move uses nothing {
 
   var motion = Motion.stay, footwork = Footwork.hold
   for index, clause in reverse @clauses {
+    // Going backward, each holds the first choice among the clauses that have been seen.
     invariant motion == first_motion(@clauses[index..], senses)
     invariant footwork == first_footwork(@clauses[index..], senses)
 

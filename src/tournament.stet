@@ -33,8 +33,6 @@ spec fn Result.reports(self, frames: [Frame]) -> Bool {
 fn showing(entrant: Size, side: Side, frames: [Frame]) -> Showing {
   var betrayals = 0
   for minute in 1..frames.size {
-    invariant betrayals == betrayals_in(frames, minute, side)
-
     if bout.is_betrayal(frames[minute - 1], frames[minute], side) { betrayals += 1 }
   }
 
@@ -57,6 +55,7 @@ fn result_of(west: Size, east: Size, frames: [Frame]) -> Result {
 fn play_match(field: [Entrant], west: Size, east: Size) -> Result {
   claim result.west.entrant == west and result.east.entrant == east
   claim result.reports(bout.play(field[west].rule, field[east].rule))
+  claim result == result_of(west, east, bout.play(field[west].rule, field[east].rule))
 
   result_of(west, east, bout.play(field[west].rule, field[east].rule))
 }
@@ -196,7 +195,6 @@ fn standings_of(count: Size, results: [Result]) -> List<Standing> {
 
   var rows = List.filled_by(count, entrant => Standing { entrant })
   for done, result in results {
-    invariant rows.size == count
     invariant every entrant, row in rows {
       row.entrant == entrant and row.rank == 1 and row.adds_up(results[..done])
     }
@@ -206,13 +204,7 @@ fn standings_of(count: Size, results: [Result]) -> List<Standing> {
 
   rows.sort_by(row => (-row.points(), -row.heat_difference))
   spec sorted = rows
-  prove every i in 0..count {
-    every j in i..count { not sorted[j].is_ahead_of(sorted[i]) }
-  }
-
   for place in 1..rows.size {
-    invariant rows.size == count
-    invariant every at, row in rows { row == Standing { ..sorted[at], rank: row.rank } }
     invariant every at in 0..min(place, count) {
       1 <= rows[at].rank <= at + 1 and every other_place, other in sorted {
         other.is_ahead_of(sorted[at]) == (other_place < rows[at].rank - 1)
@@ -232,6 +224,15 @@ pub type Tournament {
   pub readonly standings: List<Standing>,
   pub readonly closest: Result,
   pub readonly replay: List<Frame>,
+}
+
+proof fn count_pairings(pairs: [(Size, Size)], results: [Result]) {
+  require results.size == pairs.size
+  require every index, each in results { pairs[index] == (each.west.entrant, each.east.entrant) }
+  claim every west: Size, east: Size {
+    results.count(each => each.west.entrant == west and each.east.entrant == east)
+      == pairs.count(pair => pair == (west, east))
+  }
 }
 
 pub fn play(field: Field) -> Tournament {
@@ -263,7 +264,11 @@ pub fn play(field: Field) -> Tournament {
   claim result.closest
     == result_of(result.closest.west.entrant, result.closest.east.entrant, result.replay)
 
-  results = fixtures(field.size).map(((west, east)) => play_match(field, west, east))
+  pairs = fixtures(field.size)
+  results = pairs.map(((west, east)) => play_match(field, west, east))
+
+  // Without this step, the search for the first claim gets lost among the others.
+  proof count_pairings(pairs, results)
   closest = closest_of(results)
 
   // Nothing in a match is left to chance, so its frames needn't be kept until they're wanted.
