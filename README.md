@@ -67,19 +67,44 @@ footwork that applies, or else hold.
 | `rival lifts above 2` | Feet that the rival has in the air |
 
 ## What's proved and what's tested
-Proved:
-- A stance topples exactly when its weight is outside its support. So a lizard stands alone just
-  when it has a diagonal, stands against its rival on any one foot, and never stands leaning on air.
-- In each minute's play, a lizard that isn't already down falls exactly when the stance that it
-  chose topples, and a lean is held only by a rival who ends that minute up and touching it.
-- In each minute's play, every planted foot gets hotter, and every lifted foot gets cooler unless
-  it's already as cool as the breeze.
-- A match stops in the first minute that a toe is unbearable, or at noon. The lizard that's judged
-  its winner has the cooler hottest toe, and it's a dead heat just when they're equal.
-- The temperature of the rival's toes makes no difference to a rule's choice.
-- The results have each pairing exactly once from each side. None is closer than the one that's
-  chosen for the replay, and the replay's frames are that match's.
+Proved, for any rules and any field:
+- **Balance.** A stance topples exactly when its weight is outside its support. So a lizard stands
+  alone just when it has a diagonal, stands against its rival on any one foot, and never stands
+  leaning on air.
+- **Play.** Both lizards start fresh, two steps back. In every minute of a match, a lizard that isn't
+  lying in a fall makes the move that its own rule chose before either had moved, and falls exactly
+  when that stance topples. A fall lasts three minutes. A lean is held only by a rival who ends that
+  minute up and touching it.
+- **Fairness.** What a lizard senses depends only on its own body, the time, and its rival's place,
+  feet, falls, and whether it's leaning or down. The rival's toes and next move make no difference.
+- **Rules.** A lizard obeys the first motion and the first footwork that apply. Each footwork lifts
+  the feet that it should, with ties as NOTES.md gives them.
+- **Heat.** In every minute, each planted foot gets hotter, by the sand under it and its load, and
+  each lifted foot gets cooler unless it's already as cool as the breeze. That sand is the same as is
+  worked out for the photograph. A foot always leaves the sand cooler than it would be in the open.
+- **Winning.** A match stops in the first minute that a toe is unbearable, or at noon. Its winner has
+  the cooler hottest toe, the margin is the difference, and it's a dead heat just when they're equal.
+- **Results.** They have each pairing exactly once from each side, and each has the winner, margin,
+  length, falls and betrayals of that match. The standings have each lizard once, add up its results,
+  and are ranked by points and then heat difference.
+- **The replay.** Its frames are those of the closest match, or of equally close ones the longest and
+  then the first.
+- **Incidents.** A step is called a betrayal, and a betrayal fatal, exactly when NOTES.md says. Each
+  incident that's chosen for a caption happened in its minute, and every fall is chosen.
 
-Only tested: reading entries, what each word of a rule means, what a lizard senses, the sand and the
-shadows, adding up the standings, and that the report, tables, captions and picture show those
-results and frames. The page has only been viewed in Chromium.
+The proofs stop at those frames, results and incidents, before anything is worded or drawn. They're
+about runs that finish: that the program never panics isn't proved, and indexes, arithmetic and a few
+preconditions are checked as it runs. The claims also share a few one-line helpers with the code, such
+as the one that picks a side's lizard from a frame, and those are only tested.
+
+Only tested:
+- Reading entries, what each word and condition means, and that each sense has the right value.
+- The shape of a shadow, and how fast the sand and the toes heat and cool.
+- The names and figures in the captions, the report and the tables, and which lesser news is told.
+- The picture. The tests play the saved SVG of five sample matches, and compare every shot with the
+  match: the scoreboard, the caption, each lizard's place, feet, support and weight, every dot of
+  sand, and the chart. They look at the end of each shot, and not at the movement within it.
+- Exit codes, and that the page never replaces an entry form.
+
+Nothing checks how the page looks, such as whether type overlaps or can be read. It has only been
+viewed in Chromium.
