@@ -65,6 +65,13 @@ test "no form is overwritten, even one that has the page's usual name" with scen
   })
 }
 
+test "a form that's mistaken for the page's name isn't overwritten" with scenarios {
+  with_tool(() => {
+    expect run_command("-o duel") == refusal(2, "the page would overwrite duel")
+    expect read_file("duel") == duel
+  })
+}
+
 test "a run that's refused leaves the old page" with scenarios {
   with_tool(() => {
     write_file("sports-page.svg", "yesterday's news")
