@@ -1,5 +1,5 @@
 // These tests run the real main on a simulated machine.
-import server/scenarios { CommandResult, read_file, run_command, write_file }
+import server/scenarios { CommandResult, read_file, read_file_bytes, run_command, write_file }
 
 const duel = "Rock: plant all\nDancer: swap diagonals\n"
 
@@ -69,6 +69,22 @@ test "a form that's mistaken for the page's name isn't overwritten" with scenari
   with_tool(() => {
     expect run_command("-o duel") == refusal(2, "the page would overwrite duel")
     expect read_file("duel") == duel
+  })
+}
+
+test "however the command is run, a file that has a lizard in it is left as it was" with scenarios {
+  name = each("mine", "sports-page.svg")
+  form = each(
+    "Gus: hold".bytes,
+    "\u{feff}# Mine\r\n\r\nGus: lean if touching; swap diagonals\r\n".bytes,
+    "Ida: fly\nGus: hold\n".bytes,
+    concat(["# Se", [0xf1], "or's, in Latin-1\nGus: hold\n"]),
+  )
+  arguments = each("", "{name}", "-o {name}", "--no-roster -o {name} duel", "{name} -o ./{name}")
+  with_tool(() => {
+    write_file(name, form)
+    _ = run_command(arguments)
+    expect read_file_bytes(name) == form
   })
 }
 
