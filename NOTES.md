@@ -34,6 +34,7 @@
 - Lizards that are level on points and heat difference share a rank, or the title.
 - Of equally hot feet, the first lifted is the far front, then near front, near back and far back.
 - Names that differ only in case are the same lizard, and entering one twice is refused.
-- The page replaces any file of its name, except an entry form.
+- The page replaces any file of its name, except an entry form. That's a file which is given as one,
+  or which has a valid entry on any line.
 - A viewer that can't animate shows the fatal betrayal, or else the last minute.
 - In the halftone, sand and toes have separate scales, which the key gives.

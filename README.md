@@ -14,8 +14,9 @@ match, and the halftone dots are the temperatures.
     echo 'Ida: lean if touching; step closer; lift the hottest' >> mine.txt
     tmp/main --no-roster mine.txt -o duel.svg    # just your own, so that they're in the picture
 
-It exits with 1 for a mistake in the entries, 2 for a wrong option or a file that can't be read, and
-3 if the page can't be saved. The same entries always give the same page.
+It exits with 1 for a mistake in the entries, 2 for a wrong option, a file that can't be read or a
+page that would overwrite a form, and 3 if the page can't be saved. The same entries always give the
+same page.
 
 ## The game
 Play starts at ten, with each lizard two steps back from the crest on its own side. Each minute,

@@ -121,13 +121,29 @@ fn parse_entrant(line: Str) -> Entrant {
   }
 }
 
-// Adds the form's lizards to the field. Blank lines, and those that begin with #, are skipped.
-pub fn enter(edit field: List<Entrant>, form: Str) {
-  var taken = Set.of(field.map(entrant => unicode.name_key(entrant.name)))
+// Returns each line with its number, leaving out blank lines and those that begin with #.
+fn entry_lines(form: Str) -> List<(Int, Str)> {
+  var lines = List<(Int, Str)>()
   for index, raw_line in form.trim_prefix("\u{feff}").lines() {
     line = unicode.trim(raw_line)
-    if line.is_empty() or line.starts_with("#") { continue }
-    line_number = index + 1
+    if not line.is_empty() and not line.starts_with("#") { lines.push((index + 1, line)) }
+  }
+
+  lines
+}
+
+// Whether any line enters a lizard, whatever is wrong with the others.
+pub fn has_entry(text: Str) -> Bool {
+  entry_lines(text).any(((_, line)) => {
+    _ = parse_entrant(line) catch _ { return false }
+    true
+  })
+}
+
+// Adds the form's lizards to the field.
+pub fn enter(edit field: List<Entrant>, form: Str) {
+  var taken = Set.of(field.map(entrant => unicode.name_key(entrant.name)))
+  for (line_number, line) in entry_lines(form) {
     entrant = parse_entrant(line) catch e { fail BadEntry { line_number, message: e.message } }
     key = unicode.name_key(entrant.name)
     if taken.has(key) {

@@ -38,14 +38,26 @@ fn read_field(options: Options) -> Field {
   Field.of(field) else fail Failure { exit_code: 1, message: "it takes at least two lizards" }
 }
 
+fn Options.page_name(self) -> Str { @out?.text() else default_page }
+
+// A pipe or a terminal isn't read, since that would wait for somebody to write to it.
+fn has_entries(path: Path) -> Bool {
+  io.stat(path) is some(stat)
+    and stat.kind is :file
+    and entries.has_entry(io.read(path).utf8_lossy())
+}
+
+fn would_overwrite(form: Str) -> Failure {
+  Failure { exit_code: 2, message: "the page would overwrite {form}" }
+}
+
 fn save_page(options: Options, svg: Str) {
   path: Path = options.out?.path() else "{default_page}"
   for form in options.forms {
-    if io.is_same_file(form.path(), path) {
-      fail Failure { exit_code: 2, message: "the page would overwrite {form.text()}" }
-    }
+    if io.is_same_file(form.path(), path) { fail would_overwrite(form.text()) }
   }
 
+  if has_entries(path) { fail would_overwrite(options.page_name()) }
   io.save(path, svg)
 }
 
@@ -55,8 +67,7 @@ fn run(options: Options) {
     fail Failure { exit_code: 3, message: "the page wasn't saved: {e}" }
   }
 
-  saved_as = options.out?.text() else default_page
-  summary = "{standings.as_text(played)}\nOpen {saved_as} in a browser for the replay.\n"
+  summary = "{standings.as_text(played)}\nOpen {options.page_name()} in a browser for the replay.\n"
   io.with_stdout(add => add(summary)) catch e {
     fail Failure { exit_code: 3, message: "the standings weren't printed: {e}" }
   }

@@ -48,8 +48,11 @@ test "what's saved and printed is the championship of every form, in place of an
   with_tool(() => {
     late = "Leaner: lean if touching; step closer; lift the hottest"
     write_file("late", late)
-    write_file("sports-page.svg", "yesterday's news")
     played = tournament.play(entries.parse("{duel}{late}"))
+
+    // A page prints rules and a sample entry, but that doesn't make it a form.
+    old_page = each("yesterday's news", page.render(tournament.play(entries.parse(duel))))
+    write_file("sports-page.svg", old_page)
     expect run_command("--no-roster duel late").stdout.starts_with(standings.as_text(played))
     expect read_file("sports-page.svg") == page.render(played)
   })
@@ -57,11 +60,12 @@ test "what's saved and printed is the championship of every form, in place of an
 
 test "no form is overwritten, even one that has the page's usual name" with scenarios {
   with_tool(() => {
-    write_file("sports-page.svg", "Gus: hold")
+    form = each("Gus: hold", "# Nobody yet")
+    write_file("sports-page.svg", form)
     forms = each("duel sports-page.svg", "sports-page.svg duel")
     expect run_command("--no-roster {forms}")
       == refusal(2, "the page would overwrite sports-page.svg")
-    expect read_file("sports-page.svg") == "Gus: hold"
+    expect read_file("sports-page.svg") == form
   })
 }
 
