@@ -23,3 +23,7 @@ for alias in soft.svg hard.svg; do
   test "$code" = 2
   cmp "$alias" before.txt
 done
+
+# A page that's sent to standard output has nothing after it.
+"$PROGRAM" mine.txt -o /dev/stdout > printed.svg
+cmp printed.svg sports-page.svg
