@@ -36,5 +36,6 @@
 - Names that differ only in case are the same lizard, and entering one twice is refused.
 - The page replaces any file of its name, except an entry form. That's a file which is given as one,
   or which has a valid entry on any line.
+- If the page goes to standard output, as with `-o /dev/stdout`, the standings go to standard error.
 - A viewer that can't animate shows the fatal betrayal, or else the last minute.
 - In the halftone, sand and toes have separate scales, which the key gives.

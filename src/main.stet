@@ -51,20 +51,30 @@ fn would_overwrite(form: Str) -> Failure {
   Failure { exit_code: 2, message: "the page would overwrite {form}" }
 }
 
-fn save_page(options: Options, svg: Str) {
+// Returns whether the page took the place of standard output, which can then hold nothing else.
+fn save_page(options: Options, svg: Str) -> Bool {
   path: Path = options.out?.path() else "{default_page}"
   for form in options.forms {
     if io.is_same_file(form.path(), path) { fail would_overwrite(form.text()) }
   }
 
   if has_entries(path) { fail would_overwrite(options.page_name()) }
-  io.save(path, svg)
+
+  // This has to be asked first, since saving puts a new file under the name.
+  is_stdout = io.is_same_file(path, "/dev/stdout")
+  io.save_or_print(path, add => add(svg))
+  is_stdout
 }
 
 fn run(options: Options) {
   played = tournament.play(read_field(options))
-  save_page(options, page.render(played)) catch io.Error(e) {
+  has_taken_stdout = save_page(options, page.render(played)) catch io.Error(e) {
     fail Failure { exit_code: 3, message: "the page wasn't saved: {e}" }
+  }
+
+  if has_taken_stdout {
+    io.print_error(standings.as_text(played).trim_end())
+    return
   }
 
   summary = "{standings.as_text(played)}\nOpen {options.page_name()} in a browser for the replay.\n"
