@@ -25,6 +25,14 @@ test "a form with comments, odd spacing and capitals" {
   ]
 }
 
+test "a comment ends with its line, even at a lone carriage return" {
+  expect parse("# Mine\rGus: hold\r").map(entrant => entrant.name) == ["Gus"]
+}
+
+test "a comment is still one after a byte-order mark, where two forms were joined" {
+  expect parse("\u{feff}Gus: hold\n\u{feff}# Ida: lean\n").map(entrant => entrant.name) == ["Gus"]
+}
+
 test "every action" {
   motion = each(Motion.all)
   expect parse_action(motion.words) == :motion(motion)
