@@ -33,6 +33,43 @@ test "a comment is still one after a byte-order mark, where two forms were joine
   expect parse("\u{feff}Gus: hold\n\u{feff}# Ida: lean\n").map(entrant => entrant.name) == ["Gus"]
 }
 
+// Unicode has these seven line ends, and CR LF.
+table LineEnd         | text: Str {
+  line_feed           | "\n"
+  carriage_return     | "\r"
+  both                | "\r\n"
+  vertical_tab        | "\u{b}"
+  form_feed           | "\u{c}"
+  next_line           | "\u{85}"
+  line_separator      | "\u{2028}"
+  paragraph_separator | "\u{2029}"
+}
+
+type LineKind = lizard | comment | blank
+
+// Any line can be the first of a file that was joined on, and so begin with a byte-order mark.
+data SavedLine { kind: LineKind, has_mark: Bool, end: LineEnd }
+
+test "however a form was saved or joined up, it enters its own lizards, and its lines keep count" (
+  lines: List<SavedLine>,
+) {
+  var form = "", names = List<Text>()
+  for index, line in lines {
+    words = match line.kind {
+      :lizard => "L{index}: hold"
+      :comment => "# L{index}: hold"
+      :blank => " "
+    }
+
+    form.add("{if line.has_mark { "\u{feff}" } else { "" }}{words}{line.end.text}")
+    if line.kind is :lizard { names.push("L{index}") }
+  }
+
+  expect parse(form).map(entrant => entrant.name) == names
+  expect has_entry(form) == not names.is_empty()
+  expect complaint("{form}oops") == "{lines.size + 1}: expected a name, a colon and a rule"
+}
+
 test "every action" {
   motion = each(Motion.all)
   expect parse_action(motion.words) == :motion(motion)
