@@ -33,6 +33,7 @@
 - Of equally close matches, the longest is replayed, and then the first that was played.
 - Lizards that are level on points and heat difference share a rank, or the title.
 - Of equally hot feet, the first lifted is the far front, then near front, near back and far back.
+- A form's lines may end in any of Unicode's ways, and any of them may begin with a byte-order mark.
 - Names that differ only in case are the same lizard, and entering one twice is refused.
 - The page replaces any file of its name, except an entry form. That's a file which is given as one,
   or which has a valid entry on any line.

@@ -121,11 +121,15 @@ fn parse_entrant(line: Str) -> Entrant {
   }
 }
 
+fn is_line_end(c: Char) -> Bool { c is '\n'..='\r' | '\u{85}' | '\u{2028}' | '\u{2029}' }
+
 // Returns each line with its number, leaving out blank lines and those that begin with #.
-fn entry_lines(form: Str) -> List<(Int, Str)> {
-  var lines = List<(Int, Str)>()
-  for index, raw_line in form.trim_prefix("\u{feff}").lines() {
-    line = unicode.trim(raw_line)
+fn entry_lines(form: Str) -> List<(Int, Text)> {
+  var lines = List<(Int, Text)>()
+  text = form.replace("\r\n", "\n")
+  for index, raw_line in unicode.split_where(text, c => is_line_end(c)) {
+    // Where forms were joined, any line may begin with a byte-order mark.
+    line = unicode.trim_where(raw_line, c => c.is_space() or c == '\u{feff}')
     if not line.is_empty() and not line.starts_with("#") { lines.push((index + 1, line)) }
   }
 
