@@ -12,3 +12,49 @@ test "a Greek headline stays on the page" {
   line = Font { size: 88, face: :bold }.line("Et tu, ΜΕΓΑΣ ΑΛΕΞΑΝΔΡΟΣ?", 560, 0, 1120, :middle)
   expect drawn_width(line, 1212.4) <= 1120.0
 }
+
+// Chromium's widths for Liberation Serif Bold, in thousandths of the font's size. It takes the
+// Hebrew letter and the emoji from other fonts.
+const measured: List<(Text, Int)> = [
+  (" ", 250),
+  ("i", 278),
+  ("ł", 278),
+  ("′", 281),
+  ("t", 333),
+  ("s", 389),
+  ("r", 444),
+  ("a", 500),
+  ("J", 500),
+  ("1", 500),
+  ("\"", 555),
+  ("ñ", 556),
+  ("α", 558),
+  ("É", 667),
+  ("ש", 708),
+  ("æ", 722),
+  ("H", 778),
+  ("Ω", 801),
+  ("m", 833),
+  ("ш", 844),
+  ("M", 944),
+  ("Ж", 989),
+  ("W", 1000),
+  ("—", 1000),
+  ("Ю", 1126),
+  ("🦎", 1248),
+]
+
+// Some machines have no Times, and set the page in something as much as a third wider.
+type FontPercent = Int where 100 <= it <= 133
+
+test "no line is wider than its room, in any alphabet" (
+  picks: List<u8>,
+  font_percent: FontPercent,
+  room_percent: u8,
+) {
+  letters = picks.map(pick => measured[Int(pick) % measured.size])
+  natural = F64(letters.sum(letter => letter.1) * 20 * font_percent) / 100_000.0
+  room = 1 + (natural * F64(room_percent) / 100.0).to_int_clamped(0, 1_000_000)
+  line = Font { size: 20, face: :bold }.line(letters.map(letter => letter.0).join(""), 0, 0, room)
+  expect drawn_width(line, natural) <= F64(room)
+}
