@@ -105,7 +105,9 @@ Only tested:
 - The picture. The tests play the saved SVG of five sample matches, and compare every shot with the
   match: the scoreboard, the caption, each lizard's place, feet, support and weight, every dot of
   sand, and the chart. They look at the end of each shot, and not at the movement within it.
-- Exit codes, and that the page never replaces an entry form.
+- That a line of type stays in the room that it's given, for a sample of letters from several
+  alphabets.
+- Exit codes, that the page arrives whole wherever it's sent, and that it never replaces an entry form.
 
-Nothing checks how the page looks, such as whether type overlaps or can be read. It has only been
-viewed in Chromium.
+Nothing else checks how the page looks, such as where things are placed or whether they can be read.
+It has only been viewed in Chromium.

@@ -21,7 +21,7 @@ pub data Font { size: Int, face: Face = :roman, color: Literal = ink }
 // Roughly a character's width in Times, in thousandths of the font's size.
 fn char_width(c: Char) -> Int {
   match c {
-    ' ' | '.' | ',' | '·' => 250
+    ' ' | '.' | ',' | '·' | '′' => 250
     'i' | 'j' | 'l' | 't' | ':' | ';' | '/' => 278
     'f' | 'r' | 'I' | '-' | '!' | '(' | ')' | '\'' | '’' => 333
     's' | 'J' | '°' => 390
@@ -29,10 +29,10 @@ fn char_width(c: Char) -> Int {
     'F' | 'P' | 'S' | '+' => 556
     'E' | 'L' | 'T' | 'Z' => 611
     'm' | 'w' | '&' => 760
-    'M' | 'W' | '@' | '%' => 915
+    'M' | 'W' | '@' | '%' | '—' => 915
     'A'..='Z' => 710
     ' '..='~' => 500
-    else => 560 * unicode.char_width(c)
+    else => unicode.char_width(c) * if unicode.is_upper(c) { 750 } else { 560 }
   }
 }
 
@@ -42,9 +42,16 @@ pub fn Font.width(self, text: Str) -> F64 {
 
 pub fn Font.leading(self) -> Int { @size * 5 / 4 }
 
-// Sets one line, and squeezes it if it's wider than `room`. `y` is its baseline.
+// In another alphabet or font, a line can be up to this many times as wide as its estimate.
+const max_stretch = 2.0
+
+// Sets one line, and squeezes it if it's wider than `room`. `y` is its baseline. Only the browser
+// knows how wide the letters are, so a line that might not fit is given an exact length.
 pub fn Font.line(self, text: Str, x: Int, y: Int, room: Int, anchor: Anchor = :start) -> Html {
-  @text_element("{text}", x, y, anchor, if @width(text) > F64(room) { room } else { none })
+  estimate = @width(text)
+  is_sure_to_fit = estimate * max_stretch <= F64(room)
+  length: Int? = if is_sure_to_fit { none } else { estimate.round().to_int_clamped(1, room) }
+  @text_element("{text}", x, y, anchor, length)
 }
 
 fn Font.text_element(self, content: Html, x: Int, y: Int, anchor: Anchor, length: Int?) -> Html {

@@ -58,3 +58,9 @@ test "no line is wider than its room, in any alphabet" (
   line = Font { size: 20, face: :bold }.line(letters.map(letter => letter.0).join(""), 0, 0, room)
   expect drawn_width(line, natural) <= F64(room)
 }
+
+test "a line with room to spare isn't stretched to fill it" {
+  font = Font { size: 20 }
+  expect drawn_width(font.line("1234", 0, 0, 200), 41.0) == 41.0
+  expect drawn_width(font.line("1234", 0, 0, 60), 41.0) == 40.0
+}
