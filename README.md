@@ -75,7 +75,7 @@ Proved, for any rules and any field:
 - **Play.** Both lizards start fresh, two steps back. In every minute of a match, a lizard that isn't
   lying in a fall makes the move that its own rule chose before either had moved, and falls exactly
   when that stance topples. A fall lasts three minutes. A lean is held only by a rival who ends that
-  minute up and touching it.
+  minute up and touching it, and two lizards that lean on each other, each with a foot down, stay up.
 - **Fairness.** What a lizard senses depends only on its own body, the time, and its rival's place,
   feet, falls, and whether it's leaning or down. The rival's toes and next move make no difference.
 - **Rules.** A lizard obeys the first motion and the first footwork that apply. Each footwork lifts

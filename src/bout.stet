@@ -287,6 +287,14 @@ spec fn is_true_to_balance(before: Lizard, move: Move, after: Lizard, rival: Liz
     and (after.stance.posture == posture or fells_its_prop)
 }
 
+// Whether a lizard is free to move, and leans from the crest with a foot on the sand.
+spec fn offers_a_lean(before: Lizard, move: Move) -> Bool {
+  before.minutes_down is not 1 | 2
+    and before.steps_back == 0
+    and move.motion is :lean
+    and move.planted != [false; 4]
+}
+
 spec fn is_true_to_heat(before: Lizard, after: Lizard) -> Bool {
   every foot in 0..4 {
     if after.is_down() or after.stance.planted[foot] {
@@ -337,6 +345,11 @@ spec fn is_heated_by_the_dune(frames: [Frame]) -> Bool {
 }
 
 spec fn is_lawful_minute(before: Frame, west: Move, east: Move, after: Frame) -> Bool {
+  // Balance alone would let two leaners both fall, each because the other did.
+  if offers_a_lean(before.west, west) and offers_a_lean(before.east, east) {
+    if after.west.is_down() or after.east.is_down() { return false }
+  }
+
   is_true_to_move(before.west, west, after.west)
     and is_true_to_move(before.east, east, after.east)
     and is_true_to_balance(before.west, west, after.west, after.east)
