@@ -184,3 +184,13 @@ type Picks = List<u8> where 2 <= it.size <= 5
 test "every name and figure in the report is the matches', for a larger field" (picks: Picks) {
   check_report(samples.field_of(picks.map(pick => Size(pick))))
 }
+
+// A browser reads "אב. גד" as one phrase from the right, and so prints the second name first.
+test "the faller and the traitor don't change places when their names are in Hebrew" {
+  played = play_form("""
+    אב: lean if touching; step closer; lift the hottest
+    גד: step aside if leaned on; step closer; swap diagonals
+    """)
+  words = paragraphs(played)[2]
+  expect words.contains("of them by אב.") and not words.contains("אב. גד")
+}
