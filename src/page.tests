@@ -1,5 +1,6 @@
 import html
 import ./entries
+import ./incidents
 import ./samples { in_degrees }
 import ./standings
 import ./toes
@@ -157,4 +158,36 @@ test "the page has the totals, the whole report, and the laws as they're played"
   expect text.contains(" {report.headline(played)} {report.subhead(played)} ")
   expect text.contains(" {report.paragraphs(played).join(" ")} ")
   expect text.contains(" a toe reaches 45°, ") and text.contains(" A fall means 3 minutes ")
+}
+
+// Returns the headlines, the story and each minute's caption, however they're broken into lines.
+fn prose(played: Tournament) -> List<Text> {
+  var all: List<Text> = [report.headline(played), report.subhead(played)]
+  all.append(report.paragraphs(played))
+  all.push(incidents.dive_caption(played, played.replay[played.closest.minutes]))
+  for minute, news in incidents.by_minute(played.replay) {
+    all.push(news.map(incident => incidents.caption(played, minute, incident)).join(" "))
+  }
+
+  all
+}
+
+// A browser prints a name or a figure to the left of a right-to-left name that it follows, unless
+// there's an English word between them.
+test "names that are written from the right never change places with a name or a figure" {
+  clumsy = "step aside if leaned on; lift the hottest 3 if leaned on; step closer; swap diagonals"
+  rules = samples.cast + [clumsy]
+  for index, first in rules {
+    for second in rules[index..] {
+      for words in prose(tournament.play(entries.parse("א: {first}\nב: {second}"))) {
+        var is_after_name = false
+        for c in words.chars {
+          is_name = c is 'א' | 'ב'
+          if is_after_name and (is_name or c.is_digit()) { panic("reordered: {words}") }
+          if is_name { is_after_name = true }
+          if c.lower_ascii() is 'a'..='z' { is_after_name = false }
+        }
+      }
+    }
+  }
 }
