@@ -38,5 +38,7 @@
 - The page replaces any file of its name, except an entry form. That's a file which is given as one,
   or which has a valid entry on any line.
 - If the page goes to standard output, as with `-o /dev/stdout`, the standings go to standard error.
+- No name comes straight before another name or a figure in the story or a caption, since a browser
+  would swap them if the name were in Hebrew or Arabic.
 - A viewer that can't animate shows the fatal betrayal, or else the last minute.
 - In the halftone, sand and toes have separate scales, which the key gives.

@@ -213,7 +213,7 @@ pub fn caption(played: Tournament, minute: Size, incident: Incident) -> Text {
 
       "{played.replayed(side)} {remark}, the {hottest_foot(frame.lizard(side))}."
     }
-    :betrays(side) => "Betrayal! {played.replayed(side)} steps aside, and down goes {played.replayed(side.other())}."
+    :betrays(side) => "Betrayal! {played.replayed(side)} steps aside, and down goes {played.replayed(side.other())} in a heap."
     :betrays_fatally(side) => {
       victim = played.replay[minute - 1].lizard(side.other())
       "THE FATAL BETRAYAL. {played.replayed(side)} steps aside. {played.replayed(victim.side)}, already at {degrees(victim.hottest_toe())}, is left leaning on air and never recovers."

@@ -144,7 +144,7 @@ fn check_caption(played: Tournament, minute: Size, incident: Incident) {
       before = in_degrees(hottest_of(frames[minute - 1].lizard(victim)))
       expect words
         == if incident is :betrays(_) {
-          "Betrayal! {traitor} steps aside, and down goes {names[Int(victim)]}."
+          "Betrayal! {traitor} steps aside, and down goes {names[Int(victim)]} in a heap."
         } else {
           "THE FATAL BETRAYAL. {traitor} steps aside. {names[Int(victim)]}, already at {before}, is left leaning on air and never recovers."
         }

@@ -174,20 +174,25 @@ fn prose(played: Tournament) -> List<Text> {
 
 // A browser prints a name or a figure to the left of a right-to-left name that it follows, unless
 // there's an English word between them.
+fn is_reordered(words: Str) -> Bool {
+  var is_after_name = false
+  for c in words.chars {
+    is_name = c is 'א' | 'ב'
+    if is_after_name and (is_name or c.is_digit()) { return true }
+    if is_name { is_after_name = true }
+    if c.lower_ascii() is 'a'..='z' { is_after_name = false }
+  }
+
+  false
+}
+
 test "names that are written from the right never change places with a name or a figure" {
   clumsy = "step aside if leaned on; lift the hottest 3 if leaned on; step closer; swap diagonals"
   rules = samples.cast + [clumsy]
   for index, first in rules {
     for second in rules[index..] {
-      for words in prose(tournament.play(entries.parse("א: {first}\nב: {second}"))) {
-        var is_after_name = false
-        for c in words.chars {
-          is_name = c is 'א' | 'ב'
-          if is_after_name and (is_name or c.is_digit()) { panic("reordered: {words}") }
-          if is_name { is_after_name = true }
-          if c.lower_ascii() is 'a'..='z' { is_after_name = false }
-        }
-      }
+      played = tournament.play(entries.parse("א: {first}\nב: {second}"))
+      expect prose(played).filter(words => is_reordered(words)) == []
     }
   }
 }

@@ -93,7 +93,7 @@ fn on_the_falls(played: Tournament) -> Text {
   faller = played.standings.max_by(row => row.falls) else panic("there's a field")
   traitor = played.standings.max_by(row => row.betrayals) else panic("there's a field")
   villainy = if traitor.betrayals > 0 {
-    "{played.name(traitor.entrant)}, with {traitor.betrayals.with_noun("betrayal", "betrayals")}, left by a side burrow."
+    "Afterward {played.name(traitor.entrant)}, with {traitor.betrayals.with_noun("betrayal", "betrayals")}, left by a side burrow."
   } else {
     "There was not one betrayal to blame."
   }

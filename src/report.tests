@@ -25,7 +25,7 @@ test "a report of treachery gives the figures of the matches" {
   expect text.contains("Then, in minute {fall}, Brutus ")
   expect fall == played.closest.minutes
   expect text.contains("under it within the minute, beaten by {margin}.")
-  expect text.contains("The day saw 1 fall, 1 of them by Tom. Brutus, with 1 betrayal,")
+  expect text.contains("The day saw 1 fall, 1 of them by Tom. Afterward Brutus, with 1 betrayal,")
   expect text.contains("won 1 of the 2 matches") and text.contains("at {longest} minutes.")
   expect text.contains("Tom, at the bottom on 0 points,")
 }
@@ -141,7 +141,7 @@ fn check_the_falls(played: Tournament, words: Str) {
         if row.betrayals == 0 {
           ". There was not one betrayal "
         } else {
-          ". {name}, with {counted(row.betrayals, "betrayal")},"
+          ". Afterward {name}, with {counted(row.betrayals, "betrayal")},"
         }
       )
   })
