@@ -101,7 +101,8 @@ pub fn results(played: Tournament, width: Int) -> Column {
       baseline = column.height + 17
       column.draw(heading.line(played.name(west), 8, baseline, name_width - 12))
       for index, east in strip {
-        result = by_pair.get((west, east)) else continue  // Nobody plays itself.
+        if west == east { continue }
+        result = by_pair.get((west, east)) else panic("every pairing was played")
         font = Font {
           size: 14,
           face: if result.winner is some(:west) { :bold } else { :roman },
