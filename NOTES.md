@@ -6,7 +6,12 @@
 - **What makes a match the closest?** We take the smallest difference between the two lizards'
   hottest toes when it ends.
 - **Who dives first if both pass 45° in the same minute?** We say the hotter, so a winner can end
-  above 45° too, as in the house roster's replay.
+  above 45° too, as in the house roster's replay. The other reading is whoever got there earlier in
+  the minute, which would reverse a few such matches, though none of the house roster's.
+- **Must a fatal betrayal be what decided the match?** We don't ask what would have happened without
+  it, so it can be a step away from a lizard who was about to lose anyway.
+- **Are names that only look alike the same lizard?** We say no, so "Brutus" can be entered again
+  with an invisible character in it. Ignoring those would also merge some emoji, such as flags.
 
 ## Rules that must always hold
 1. A lizard topples exactly when its weight falls outside its support. Alone it can lift two feet,
@@ -32,6 +37,8 @@
 - A caption says that the shade is gone only when it's gone for the rest of the match.
 - Of equally close matches, the longest is replayed, and then the first that was played.
 - Lizards that are level on points and heat difference share a rank, or the title.
+- From a stance that isn't a diagonal, `swap diagonals` plants the far front and near back feet.
+- `sun` is in whole degrees, rounded down.
 - Of equally hot feet, the first lifted is the far front, then near front, near back and far back.
 - A form's lines may end in any of Unicode's ways, and any of them may begin with a byte-order mark.
 - Names that differ only in case are the same lizard, and entering one twice is refused.

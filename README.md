@@ -90,8 +90,9 @@ Proved, for any rules and any field:
   and are ranked by points and then heat difference.
 - **The replay.** Its frames are those of the closest match, or of equally close ones the longest and
   then the first.
-- **Incidents.** A step is called a betrayal, and a betrayal fatal, exactly when NOTES.md says. Each
-  incident that's chosen for a caption happened in its minute, and every fall is chosen.
+- **Incidents.** A step is called a betrayal, and a betrayal fatal, exactly when NOTES.md says, which
+  doesn't mean that it changed the result. Each incident that's chosen for a caption happened in its
+  minute, and every fall is chosen.
 
 The proofs stop at those frames, results and incidents, before anything is worded or drawn. They're
 about runs that finish: that the program never panics isn't proved, and indexes, arithmetic and a few
@@ -99,7 +100,8 @@ preconditions are checked as it runs. The claims also share a few one-line helpe
 as the one that picks a side's lizard from a frame, and those are only tested.
 
 Only tested:
-- Reading entries, what each word and condition means, and that each sense has the right value.
+- Reading entries, what each word and condition means, and so whether a clause applies, and that each
+  sense has the right value.
 - The shape of a shadow, and how fast the sand and the toes heat and cool.
 - The names and figures in the captions, the report and the tables, and which lesser news is told.
 - The picture. The tests play the saved SVG of five sample matches, and compare every shot with the
