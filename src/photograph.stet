@@ -60,9 +60,13 @@ fn scoreboard(played: Tournament, film: Film) -> Column {
   board
 }
 
+// An exclamation's tilted box reaches 53 pixels from its middle, and has to clear the frame.
+const farthest_exclamation = width / 2 - 56
+
 // A word that pops up over a lizard, on the side away from its rival.
 fn exclamation(word: Str, frame: Frame, side: Side) -> Html {
-  x = frame.lizard(side).figure().middle_x() * zoom + side.sign * 92
+  from_crest = frame.lizard(side).figure().middle_x().abs() * zoom + 92
+  x = side.sign * min(from_crest, farthest_exclamation)
   label = Font { size: 26, face: :bold, color: paper }.line(word, 0, 9, 84, :middle)
   at = "translate({x} -200) rotate({side.sign * 10})"
   "<g transform='{at}'><rect x='-48' y='-19' width='96' height='38' fill='{red}' stroke='{paper}' stroke-width='3'/>{label}</g>"

@@ -162,6 +162,24 @@ test "the saved page has each minute's scoreboard, exclamations and caption, in 
   }
 }
 
+test "an exclamation's box is inside the photograph, wherever its lizard stands" {
+  side = each(Side.all)
+  lizard = bout.Lizard { side, steps_back: each(0..=sand.max_steps_back) }
+  word = exclamation("FLOP!", Frame { minute: 1, west: lizard, east: lizard }, side)
+  shown = Viewer("<svg>{word.text()}</svg>")
+  box = viewer.the_one(shown.seen_at(none), mark => mark.is_a("rect"))
+  [x, y, across, down, border] = ["x", "y", "width", "height", "stroke-width"].map(
+    name => viewer.numbers(box.get(name))[0]
+  ) else panic("there are five")
+  corner = box.spot(
+    each(x - border / 2.0, x + across + border / 2.0),
+    each(y - border / 2.0, y + down + border / 2.0),
+  )
+
+  // The origin is on the crest, and the frame's own line takes a pixel.
+  expect corner.x.abs() < F64(width / 2 - 1) and corner.y > F64(1 - halftone.top * zoom)
+}
+
 test "the pictured samples have all that they say they have" {
   duels = samples.pictured.map(((ann, bob)) => samples.duel(ann, bob))
   fatal = duels.filter(played => incidents.fatal_betrayal(played.replay) is not none)
