@@ -40,7 +40,8 @@ pub fn render(played: Tournament, film: Film, width: Int) -> Column {
     column.draw(label.line("{heat / 100}°", left - 6, axes.y(heat) + 4, left, :end))
   }
 
-  for minute in 0..=last.minute by 10 {
+  for minute in 0..=last.minute {
+    if last.minute >= 10 and minute % 10 != 0 { continue }
     column.draw(label.line("{minute}′", axes.x(minute), base + 16, 40, :middle))
   }
 

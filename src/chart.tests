@@ -80,3 +80,20 @@ test "the cursor follows the replay, and a dashed line marks a fatal betrayal" {
       }
   }
 }
+
+test "a match shorter than ten minutes has every minute labeled, and others every tenth" {
+  (rule, minutes, labels): (Str, Int, List<Int>) = each(
+    ("lean", 8, [0, 1, 2, 3, 4, 5, 6, 7, 8]),
+    ("lean if heat above 33; swap diagonals", 9, [0, 1, 2, 3, 4, 5, 6, 7, 8, 9]),
+    ("lean if falls below 1", 10, [0, 10]),
+    ("plant all", 12, [0, 10]),
+  )
+  played = samples.duel(rule, rule)
+  expect played.closest.minutes == minutes
+  shown = Viewer(page.render(played))
+  marks = shown.seen_at(none)
+  scale = Scale(marks, minutes)
+  axis = marks.filter(mark => mark.get("font-size") == "13" and mark.words().ends_with("′"))
+  expect axis.map(mark => Text(mark.words())) == labels.map(minute => "{minute}′")
+  for index, minute in labels { expect is_near(axis[index].anchor().x, scale.x(minute)) }
+}
