@@ -177,7 +177,7 @@ fn prose(played: Tournament) -> List<Text> {
 fn is_reordered(words: Str) -> Bool {
   var is_after_name = false
   for c in words.chars {
-    is_name = c is 'א' | 'ב'
+    is_name = c is 'א'..='ה'
     if is_after_name and (is_name or c.is_digit()) { return true }
     if is_name { is_after_name = true }
     if c.lower_ascii() is 'a'..='z' { is_after_name = false }
@@ -195,4 +195,11 @@ test "names that are written from the right never change places with a name or a
       expect prose(played).filter(words => is_reordered(words)) == []
     }
   }
+}
+
+test "nor do the names that share a title" {
+  lines = ["א", "ב", "ג", "ד", "ה"][..each(3, 5)].map(name => "{name}: swap diagonals")
+  played = tournament.play(entries.parse(lines.join("\n")))
+  expect played.standings.all(row => row.rank == 1)
+  expect prose(played).filter(words => is_reordered(words)) == []
 }

@@ -10,6 +10,17 @@ fn champions(played: Tournament) -> List<Standing> { played.standings.filter(row
 
 fn points(row: Standing) -> Text { row.points().with_noun("point", "points") }
 
+const max_named_champions = 3
+
+// Names the lizards that the first champion shares the title with. Commas won't do, since a browser
+// would swap two right-to-left names that had no English word between them.
+fn fellow_champions(played: Tournament) -> Text {
+  top = champions(played)
+  named = top.first_items(max_named_champions)
+  names = named[1..].map(row => played.name(row.entrant)).join(" and ")
+  if top.size > named.size { "{names} and {top.size - named.size} more" } else { names }
+}
+
 pub fn headline(played: Tournament) -> Text {
   winner = played.closest.winner else return "Dead heat on the dune!"
   name = played.replayed(winner)
@@ -22,7 +33,7 @@ pub fn subhead(played: Tournament) -> Text {
   title = if top is [champion] {
     "{played.name(champion.entrant)} takes the title with {points(champion)}"
   } else {
-    "{top.size} lizards share the title"
+    "{played.name(top[0].entrant)} shares the title with {fellow_champions(played)}"
   }
 
   winner = played.closest.winner
@@ -34,7 +45,7 @@ pub fn subhead(played: Tournament) -> Text {
 fn on_the_title(played: Tournament) -> Text {
   top = champions(played)
   [champion] = top
-    else return "Nothing could separate {top.size} lizards at the top of the Noon Dune Championship, each on {points(top[0])}. They will share the trophy, which is too hot to hold in any case."
+    else return "Nothing could separate {top.size} lizards at the top of the Noon Dune Championship, each on {points(top[0])}. {played.name(top[0].entrant)} will share the trophy with {fellow_champions(played)}, though it is too hot to hold in any case."
 
   second = played.standings[1]
   lead = if champion.points() > second.points() {

@@ -33,10 +33,20 @@ test "a report of treachery gives the figures of the matches" {
 test "a quiet day isn't given a villain, a sole champion or a last place" {
   played = play_form("A: swap diagonals\nB: swap diagonals")
   expect headline(played) == "A by a toe!"
-  expect subhead(played).ends_with("2 lizards share the title")
+  expect subhead(played).ends_with("; A shares the title with B")
   text = paragraphs(played).join("\n")
   expect text.contains("each on 2 points") and text.contains("Nobody fell over")
   expect not text.contains("betray") and not text.contains("bottom")
+}
+
+test "a shared title names its lizards, or three of them and how many more" {
+  (level, others) =
+    each((2, "L2"), (3, "L2 and L3"), (4, "L2 and L3 and 1 more"), (6, "L2 and L3 and 3 more"))
+
+  // L0 stands still, and comes last.
+  played = samples.field_of(List.filled_by(level + 1, index => if index == 0 { 1 } else { 0 }))
+  expect subhead(played).ends_with("; L1 shares the title with {others}")
+  expect paragraphs(played)[0].contains(" L1 will share the trophy with {others}, ")
 }
 
 test "a title that's won on heat difference says so" {
@@ -53,7 +63,15 @@ fn check_the_title(played: Tournament, words: Str) {
   [first, second, ..] = played.standings else panic("there's a field")
   if second.rank == 1 {
     level = played.standings.count(row => row.rank == 1)
-    expect subhead(played).ends_with("; {level} lizards share the title")
+    names = played.standings.map(row => played.field[row.entrant].name)
+    others = match level {
+      2 => "{names[1]}"
+      3 => "{names[1]} and {names[2]}"
+      else => "{names[1]} and {names[2]} and {level - 3} more"
+    }
+
+    expect subhead(played).ends_with("; {names[0]} shares the title with {others}")
+    expect words.contains(". {names[0]} will share the trophy with {others}, ")
     expect words.starts_with("Nothing could separate {level} lizards ")
     expect words.contains(" each on {counted(score(first), "point")}.")
     return
