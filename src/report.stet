@@ -109,7 +109,17 @@ fn on_the_falls(played: Tournament) -> Text {
     "There was not one betrayal to blame."
   }
 
-  "The day saw {falls.with_noun("fall", "falls")}, {faller.falls} of them by {played.name(faller.entrant)}. {villainy}"
+  share = if faller.falls < falls {
+    "{faller.falls} of them by"
+  } else if falls == 1 {
+    "by"
+  } else if falls == 2 {
+    "both by"
+  } else {
+    "all by"
+  }
+
+  "The day saw {falls.with_noun("fall", "falls")}, {share} {played.name(faller.entrant)}. {villainy}"
 }
 
 fn on_the_pitch(played: Tournament) -> Text {

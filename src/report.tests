@@ -25,7 +25,7 @@ test "a report of treachery gives the figures of the matches" {
   expect text.contains("Then, in minute {fall}, Brutus ")
   expect fall == played.closest.minutes
   expect text.contains("under it within the minute, beaten by {margin}.")
-  expect text.contains("The day saw 1 fall, 1 of them by Tom. Afterward Brutus, with 1 betrayal,")
+  expect text.contains("The day saw 1 fall, by Tom. Afterward Brutus, with 1 betrayal,")
   expect text.contains("won 1 of the 2 matches") and text.contains("at {longest} minutes.")
   expect text.contains("Tom, at the bottom on 0 points,")
 }
@@ -53,6 +53,15 @@ test "a title that's won on heat difference says so" {
   played = play_form("A: swap diagonals\nB: step closer; swap diagonals")
   difference = degrees(played.standings[0].heat_difference)
   expect paragraphs(played)[0].contains("only on heat difference, +{difference} to -{difference}.")
+}
+
+test "one lizard that had every fall isn't given a share of them" {
+  (ann, bob, tally) = each(
+    ("lean if falls below 1", "plant all", "2 falls, both by Ann"),
+    ("lean if falls below 2", "plant all", "4 falls, all by Ann"),
+    ("lean if falls below 2", "lean if falls below 1", "6 falls, 4 of them by Ann"),
+  )
+  expect paragraphs(samples.duel(ann, bob))[2].starts_with("The day saw {tally}. ")
 }
 
 fn counted(count: Int, noun: Str) -> Text { "{count} {noun}{if count == 1 { "" } else { "s" }}" }
@@ -148,8 +157,14 @@ fn check_the_falls(played: Tournament, words: Str) {
   rows = played.standings
   expect rows.any(row => {
     name = played.field[row.entrant].name
-    rows.all(other => other.falls <= row.falls)
-      and words.starts_with("The day saw {counted(falls, "fall")}, {row.falls} of them by {name}.")
+    tally = match (row.falls, falls - row.falls) {
+      (1, 0) => "1 fall, by"
+      (2, 0) => "2 falls, both by"
+      (_, 0) => "{falls} falls, all by"
+      else => "{falls} falls, {row.falls} of them by"
+    }
+
+    rows.all(other => other.falls <= row.falls) and words.starts_with("The day saw {tally} {name}.")
   })
 
   expect rows.any(row => {
@@ -210,5 +225,5 @@ test "the faller and the traitor don't change places when their names are in Heb
     גד: step aside if leaned on; step closer; swap diagonals
     """)
   words = paragraphs(played)[2]
-  expect words.contains("of them by אב.") and not words.contains("אב. גד")
+  expect words.contains("all by אב.") and not words.contains("אב. גד")
 }
