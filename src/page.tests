@@ -2,6 +2,7 @@ import html
 import ./entries
 import ./incidents
 import ./samples { in_degrees }
+import ./sand
 import ./standings
 import ./toes
 import ./viewer { Mark, Viewer }
@@ -202,4 +203,22 @@ test "nor do the names that share a title" {
   played = tournament.play(entries.parse(lines.join("\n")))
   expect played.standings.all(row => row.rank == 1)
   expect prose(played).filter(words => is_reordered(words)) == []
+}
+
+test "nor do those of a followed lizard and its rival" {
+  whole = tournament.play(entries.parse("א: plant all\nב: swap diagonals\nג: lean"))
+  for view in samples.every_view(3) {
+    expect prose(samples.following(whole, view)).filter(words => is_reordered(words)) == []
+  }
+}
+
+test "the result in red is the replayed one, when that isn't the day's closest" {
+  whole = samples.field_of([0, 6, 9])
+  played = samples.following(whole, tournament.View { entrant: 0, rival: 1, side: sand.Side.east })
+  result = played.closest
+  expect result != whole.closest and result.winner is some(:west)
+  shown = Viewer(render(played))
+  grid = section(shown.seen_at(none), grid_title)
+  expect viewer.the_one(grid, mark => mark.get("fill") == typeset.red).words()
+    == "W {in_degrees(result.margin)} {result.minutes}′"
 }

@@ -1,4 +1,4 @@
-// The moving photograph of the closest match, with its scoreboard, captions and key.
+// The moving photograph of the closest match in view, with its scoreboard, captions and key.
 import markup
 import ./balance
 import ./bout { Frame }

@@ -2,7 +2,7 @@
 import ./incidents
 import ./standings { signed_degrees }
 import ./toes { degrees }
-import ./tournament { Standing, Tournament }
+import ./tournament { Standing, Tournament, View }
 
 pub const byline = "By Marjorie Skink, under a rock"
 
@@ -39,7 +39,13 @@ pub fn subhead(played: Tournament) -> Text {
   winner = played.closest.winner
     else return "{played.replayed(:west)} and {played.replayed(:east)} dive as one; {title}"
 
-  "{played.replayed(winner.other())} loses the day’s closest match by {degrees(played.closest.margin)}; {title}"
+  defeat = if played.replays_the_days_closest() {
+    "the day’s closest match"
+  } else {
+    "to {played.replayed(winner)}"
+  }
+
+  "{played.replayed(winner.other())} loses {defeat} by {degrees(played.closest.margin)}; {title}"
 }
 
 fn on_the_title(played: Tournament) -> Text {
@@ -61,6 +67,20 @@ fn on_the_title(played: Tournament) -> Text {
   }
 
   "{played.name(champion.entrant)} is the Noon Dune champion, winning {champion.won} of {champion.won + champion.drawn + champion.lost} matches to finish {lead}. {character}"
+}
+
+fn on_the_view(played: Tournament, view: View) -> Text {
+  var subject = Text(played.name(view.entrant))
+  if view.side is some(side) { subject.add(" on the {side.name} side") }
+  if view.rival is some(rival) { subject.add(" against {played.name(rival)}") }
+  count = view.matches(played.results).size
+  stint = if count == 1 {
+    "one match"
+  } else {
+    "{count} matches, and we print the tightest of them"
+  }
+
+  "Our photographer followed {subject} for {stint}."
 }
 
 fn on_the_closest_match(played: Tournament) -> Text {
@@ -141,6 +161,7 @@ pub fn paragraphs(played: Tournament) -> List<Text> {
     on_the_falls(played),
     on_the_pitch(played),
   ]
+  if played.view is some(view) { all.insert(1, on_the_view(played, view)) }
   if on_last_place(played) is some(paragraph) { all.push(paragraph) }
   all
 }

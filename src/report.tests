@@ -109,7 +109,7 @@ fn check_the_title(played: Tournament, words: Str) {
   )
 }
 
-fn check_the_closest_match(played: Tournament, words: Str) {
+fn check_the_closest_match(played: Tournament, words: Str, is_days_closest: Bool = true) {
   west = name_on(played, :west)
   east = name_on(played, :east)
   leaners =
@@ -136,7 +136,13 @@ fn check_the_closest_match(played: Tournament, words: Str) {
 
   (winner, loser) = if lead > 0 { (west, east) } else { (east, west) }
   margin = in_degrees(lead.abs())
-  expect subhead(played).starts_with("{loser} loses the day’s closest match by {margin};")
+  expect subhead(played).starts_with(
+    if is_days_closest {
+      "{loser} loses the day’s closest match by {margin};"
+    } else {
+      "{loser} loses to {winner} by {margin};"
+    }
+  )
   if incidents.fatal_betrayal(played.replay) is some(minute) {
     soon = if minute == end { "within the minute" } else { "by minute {end}" }
     expect headline(played) == "Et tu, {winner}?"
@@ -216,6 +222,40 @@ type Picks = List<u8> where 2 <= it.size <= 5
 
 test "every name and figure in the report is the matches', for a larger field" (picks: Picks) {
   check_report(samples.field_of(picks.map(pick => Size(pick))))
+}
+
+test "the story says whom it follows" {
+  (view, words) = each(
+    (View { entrant: 1 }, "L1 for 4 matches, and we print the tightest of them"),
+    (
+      View { entrant: 0, side: Side.west },
+      "L0 on the west side for 2 matches, and we print the tightest of them",
+    ),
+    (
+      View { entrant: 2, rival: 0 },
+      "L2 against L0 for 2 matches, and we print the tightest of them",
+    ),
+    (
+      View { entrant: 2, rival: 1, side: Side.east },
+      "L2 on the east side against L1 for one match",
+    ),
+  )
+  played = samples.following(samples.field_of([0, 6, 9]), view)
+  expect paragraphs(played)[1] == "Our photographer followed {words}."
+}
+
+test "the report goes with the match in view, which is the day's closest only if it is" {
+  // With twins, two matches have the smallest margin.
+  whole = samples.field_of(each([0, 6, 9, 8], [0, 0, 1, 6]))
+  for view in samples.every_view(whole.field.size) {
+    played = samples.following(whole, view)
+    is_days_closest = played.closest == whole.closest
+    story = paragraphs(played)
+    check_the_title(played, story[0])
+    check_the_closest_match(played, story[2], is_days_closest)
+    expect story[3..] == paragraphs(whole)[2..]
+    expect "{subhead(played)} {story.join(" ")}".contains("closest") == is_days_closest
+  }
 }
 
 // A browser reads "אב. גד" as one phrase from the right, and so prints the second name first.

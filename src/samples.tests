@@ -4,7 +4,7 @@ import ./bout { Frame, Lizard }
 import ./entries { Entrant }
 import ./rule { Rule }
 import ./sand { Side }
-import ./tournament { Tournament }
+import ./tournament { Tournament, View }
 
 pub const cast: List<Text> = [
   "swap diagonals",
@@ -49,6 +49,27 @@ pub fn every_duel() -> List<Tournament> {
   }
 
   duels
+}
+
+// Returns every way to follow a lizard in a field of this size.
+pub fn every_view(count: Size) -> List<View> {
+  var views = List<View>()
+  sides: List<Side?> = [none, Side.west, Side.east]
+  for entrant in 0..count {
+    for side in sides {
+      views.push(View { entrant, side })
+      for rival in 0..count {
+        if rival != entrant { views.push(View { entrant, rival, side }) }
+      }
+    }
+  }
+
+  views
+}
+
+pub fn following(take played: Tournament, view: View) -> Tournament {
+  played.follow(view)
+  played
 }
 
 // Drawing a page takes a while, so these few have all that a picture can show between them: a fatal

@@ -218,10 +218,32 @@ fn standings_of(count: Size, results: [Result]) -> List<Standing> {
   rows
 }
 
+// The matches of one lizard, or just those against one rival or on one side of the crest.
+pub data View { entrant: Size, rival: Size? = none, side: Side? = none }
+
+// Returns the followed lizard's side in one of its matches.
+pub fn View.side_in(self, result: Result) -> Side {
+  if result.west.entrant == @entrant { :west } else { :east }
+}
+
+fn View.has(self, result: Result) -> Bool {
+  side = @side_in(result)
+  result.showing(side).entrant == @entrant
+    and (@rival is none or @rival == result.showing(side.other()).entrant)
+    and (@side is none or @side == side)
+}
+
+pub fn View.matches(self, results: [Result]) -> List<Result> {
+  results.filter(result => @has(result))
+}
+
 pub type Tournament {
   pub readonly field: List<Entrant>,
   pub readonly results: List<Result>,
   pub readonly standings: List<Standing>,
+  // With no view, every match is in view.
+  pub readonly view: View? = none,
+  // The closest match in view, and its frames.
   pub readonly closest: Result,
   pub readonly replay: List<Frame>,
 }
@@ -275,6 +297,15 @@ pub fn play(field: Field) -> Tournament {
   replay = bout.play(field[closest.west.entrant].rule, field[closest.east.entrant].rule)
   Tournament { field, standings: standings_of(field.size, results), results, closest, replay }
 }
+
+// The view has to have a match in it, as it does for any lizard and any other as its rival.
+pub fn Tournament.follow(edit self, view: View) {
+  @view = view
+  @closest = closest_of(view.matches(@results))
+  @replay = bout.play(@field[@closest.west.entrant].rule, @field[@closest.east.entrant].rule)
+}
+
+pub fn Tournament.replays_the_days_closest(self) -> Bool { @closest == closest_of(@results) }
 
 pub fn Tournament.name(self, entrant: Size) -> Str { @field[entrant].name }
 

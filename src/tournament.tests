@@ -1,4 +1,5 @@
 import ./rule { Rule }
+import ./samples
 
 const form = """
   Rock: plant all
@@ -63,5 +64,30 @@ test "the standings match a count made from the matches' last frames" (a: Rule, 
     expect row.drawn == leads.count(lead => lead == 0)
     expect row.heat_difference == leads.sum() and row.falls == falls
     expect row.rank == 1 + tournament.standings.count(other => other.merit() > row.merit())
+  }
+}
+
+test "a view has its lizard's matches, against its rival and on its side" {
+  (view, pairings) = each(
+    (View { entrant: 1 }, "01 10 12 13 21 31"),
+    (View { entrant: 1, side: Side.west }, "10 12 13"),
+    (View { entrant: 1, side: Side.east }, "01 21 31"),
+    (View { entrant: 1, rival: 3 }, "13 31"),
+    (View { entrant: 1, rival: 3, side: Side.east }, "31"),
+  )
+  matches = view.matches(play(entries.parse(form)).results)
+  expect matches.map(result => "{result.west.entrant}{result.east.entrant}").join(" ") == pairings
+}
+
+test "following replays the closest match in view, and changes no result or standing" {
+  // The twins make ties.
+  whole = samples.field_of([0, 6, 0, 9, 1, 0])
+  for view in samples.every_view(whole.field.size) {
+    played = samples.following(whole, view)
+    expect played.results == whole.results and played.standings == whole.standings
+    best = view.matches(whole.results).sorted_by(result => (result.margin, -result.minutes))[0]
+    expect played.closest == best
+    expect played.replay
+      == bout.play(whole.field[best.west.entrant].rule, whole.field[best.east.entrant].rule)
   }
 }
