@@ -159,6 +159,12 @@ pub fn enter(edit field: List<Entrant>, form: Str) {
   }
 }
 
+// Returns the position of the lizard that an entry with this name would clash with.
+pub fn find(field: [Entrant], name: Str) -> Size? {
+  key = unicode.name_key(tidy(name))
+  field.find_where(entrant => unicode.name_key(entrant.name) == key)
+}
+
 pub fn parse(form: Str) -> List<Entrant> {
   var field = List<Entrant>()
   enter(edit field, form)

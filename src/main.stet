@@ -3,8 +3,9 @@ import io
 import system
 import ./entries { Entrant }
 import ./page
+import ./sand { Side }
 import ./standings
-import ./tournament { Field }
+import ./tournament { Field, View }
 
 const roster: Str = embed "roster.txt"
 const default_page: Literal = "sports-page.svg"
@@ -16,9 +17,18 @@ data Options {
   forms: List<cli.File>,
   out: cli.File?,   // where to save the page (default: sports-page.svg)
   no_roster: Bool,  // leave out the house lizards
-}
+  follow: Text?,    // replay this lizard's closest match, and say what each of its clauses did
+  against: Text?,   // follow it only against this rival
+  side: Side?,      // follow it only on this side of the crest
+} where follow is not none or against is none and side is none, "--against and --side need --follow"
 
-Options is cli.Cli { forms as "FORM", out as "-o --out" }
+Options is cli.Cli {
+  forms as "FORM",
+  out as "-o --out",
+  follow as "--follow NAME",
+  against as "--against NAME",
+  side as "--side"
+}
 
 type Failure { exit_code: u8, message: Text }
 
@@ -36,6 +46,21 @@ fn read_field(options: Options) -> Field {
   }
 
   Field.of(field) else fail Failure { exit_code: 1, message: "it takes at least two lizards" }
+}
+
+fn find_lizard(field: [Entrant], name: Str) -> Size {
+  entries.find(field, name)
+    else fail Failure { exit_code: 2, message: "no lizard named \"{name}\" is in the field" }
+}
+
+fn read_view(options: Options, field: [Entrant]) -> View? {
+  entrant = find_lizard(field, try options.follow)
+  rival = options.against.map(name => find_lizard(field, name))
+  if rival == entrant {
+    fail Failure { exit_code: 2, message: "{field[entrant].name} has no match against itself" }
+  }
+
+  View { entrant, rival, side: options.side }
 }
 
 fn Options.page_name(self) -> Str { @out?.text() else default_page }
@@ -67,7 +92,11 @@ fn save_page(options: Options, svg: Str) -> Bool {
 }
 
 fn run(options: Options) {
-  played = tournament.play(read_field(options))
+  field = read_field(options)
+  view = read_view(options, field)
+  var played = tournament.play(field)
+  if view is some(chosen) { played.follow(chosen) }
+
   has_taken_stdout = save_page(options, page.render(played)) catch io.Error(e) {
     fail Failure { exit_code: 3, message: "the page wasn't saved: {e}" }
   }

@@ -1,5 +1,6 @@
 // These tests run the real main on a simulated machine.
 import server/scenarios { CommandResult, read_file, read_file_bytes, run_command, write_file }
+import ./samples
 
 const duel = "Rock: plant all\nDancer: swap diagonals\n"
 
@@ -111,6 +112,43 @@ test "a field that can't play is refused" with scenarios {
     expect run_command("x") == refusal(2, "\"x\": no such file or folder")
     write_file("bad", "# mine\nGus swaps diagonals")
     expect run_command("bad") == refusal(1, "bad:2: expected a name, a colon and a rule")
+  })
+}
+
+test "the page follows the lizard that's named, whatever the case and spacing" with scenarios {
+  (arguments, view) = each(
+    ("--follow 'trusting  TOM'", View { entrant: 4 }),
+    ("--follow ' rock\u{a0}' --side west", View { entrant: 8, side: Side.west }),
+    (
+      "--against DANCER --side east --follow brutus",
+      View { entrant: 7, rival: 9, side: Side.east },
+    ),
+  )
+  with_tool(() => {
+    whole = tournament.play(entries.parse("{roster}{duel}"))
+    expect run_command("duel {arguments}").stdout.starts_with(standings.as_text(whole))
+    expect read_file("sports-page.svg") == page.render(samples.following(whole, view))
+  })
+}
+
+test "a view with no match in it is refused, and nothing is saved" with scenarios {
+  (arguments, complaint) = each(
+    ("--follow Gus", "no lizard named \"Gus\" is in the field"),
+    ("--follow ''", "no lizard named \"\" is in the field"),
+    (
+      "--follow Brutus --against 'trusting  tim'",
+      "no lizard named \"trusting  tim\" is in the field",
+    ),
+    ("--no-roster duel --follow Brutus", "no lizard named \"Brutus\" is in the field"),
+    ("--follow Brutus --against BRUTUS", "Brutus has no match against itself"),
+    ("--follow Brutus --side north", "--side"),
+    ("--side west", "--against and --side need --follow"),
+    ("--against Brutus", "--against and --side need --follow"),
+  )
+  with_tool(() => {
+    refused = run_command(arguments)
+    expect refused.exit_code == 2 and refused.stdout == "" and refused.stderr.contains(complaint)
+    expect read_file("sports-page.svg") is none
   })
 }
 
