@@ -1,6 +1,7 @@
 import cli
 import io
 import system
+import ./debrief
 import ./entries { Entrant }
 import ./page
 import ./sand { Side }
@@ -101,12 +102,13 @@ fn run(options: Options) {
     fail Failure { exit_code: 3, message: "the page wasn't saved: {e}" }
   }
 
+  tables = standings.as_text(played) + debrief.as_text(played)
   if has_taken_stdout {
-    io.print_error(standings.as_text(played).trim_end())
+    io.print_error(tables.trim_end())
     return
   }
 
-  summary = "{standings.as_text(played)}\nOpen {options.page_name()} in a browser for the replay.\n"
+  summary = "{tables}\nOpen {options.page_name()} in a browser for the replay.\n"
   io.with_stdout(add => add(summary)) catch e {
     fail Failure { exit_code: 3, message: "the standings weren't printed: {e}" }
   }

@@ -27,3 +27,10 @@ done
 # A page that's sent to standard output has nothing after it.
 "$PROGRAM" mine.txt -o /dev/stdout > printed.svg
 cmp printed.svg sports-page.svg
+
+# A followed lizard's tables go wherever the standings do.
+"$PROGRAM" mine.txt --follow gus > tables
+"$PROGRAM" mine.txt --follow gus -o /dev/stdout > printed.svg 2> diverted
+cmp printed.svg sports-page.svg
+grep -q '^Rival  *Side' diverted
+printf '\nOpen sports-page.svg in a browser for the replay.\n' | cat diverted - | cmp - tables

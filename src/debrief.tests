@@ -1,0 +1,40 @@
+import ./bout
+import ./samples { hottest_of, in_degrees }
+import ./sand { Side }
+
+// Returns a table's rows after its headings, with one space between cells.
+fn rows_of(table_text: Str) -> List<Text> {
+  table_text.lines()[1..].map(line => line.words().list().join(" "))
+}
+
+test "each match in view has a row, with rivals in standings order and west before east" {
+  whole = samples.field_of([1, 6, 8, 0, 9, 0])
+  for view in samples.every_view(whole.field.size) {
+    var expected = List<Text>()
+    for row in whole.standings {
+      if row.entrant == view.entrant or view.rival is some(only) and only != row.entrant {
+        continue
+      }
+
+      rules = [whole.field[view.entrant].rule, whole.field[row.entrant].rule]
+      for side in [Side.west, :east] {
+        if view.side == side.other() { continue }
+        frames = bout.play(rules[Int(side)], rules[1 - Int(side)])
+        minutes = frames.size - 1
+        own = frames[minutes].lizard(side)
+        lead = hottest_of(frames[minutes].lizard(side.other())) - hottest_of(own)
+        outcome = ["lost", "drew", "won"][lead.sign() + 1]
+        betrayed = frames[1..].count(
+          frame => bout.is_betrayal(frames[frame.minute - 1], frame, side.other())
+        )
+        expected.push(
+          "L{row.entrant} {side.name} {outcome} {in_degrees(lead.abs())} {minutes} {own.falls} {betrayed}"
+        )
+      }
+    }
+
+    expect rows_of(matches(samples.following(whole, view), view)) == expected
+  }
+}
+
+expect as_text(samples.field_of([0, 1])) == ""
