@@ -23,6 +23,7 @@ pub data Lizard {
 
 pub fn Lizard.is_down(self) -> Bool { @minutes_down > 0 }
 pub fn Lizard.just_toppled(self) -> Bool { @minutes_down == 1 }
+pub fn Lizard.stays_down(self) -> Bool { 0 < @minutes_down < fall_minutes }
 pub fn Lizard.is_leaning(self) -> Bool { @stance.posture is :leaning_on_rival and not @is_down() }
 
 pub fn Lizard.hottest_toe(self) -> ToeHeat {
@@ -49,12 +50,21 @@ pub fn Frame.lizard(self, side: Side) -> Lizard {
 
 pub fn Frame.figures(self) -> [Figure; 2] { [@west.figure(), @east.figure()] }
 
+pub fn Frame.gap(self) -> Int { @west.steps_back + @east.steps_back }
+
+// What a lizard is doing, in the scoreboard's words.
+pub fn Frame.state(self, side: Side) -> Text {
+  if @lizard(side).is_down() { return "toppled" }
+  if @lizard(side).is_leaning() { return "leaning" }
+  if @lizard(side.other()).is_leaning() { "leaned on" } else { "standing" }
+}
+
 pub fn Frame.is_in_rivals_shade(self, side: Side) -> Bool {
   near_foot = @lizard(side).figure().on_dune(Foot.near_front.point())
   @lizard(side.other()).figure().shades(near_foot, @minute)
 }
 
-fn Frame.senses(self, side: Side) -> Senses {
+pub fn Frame.senses(self, side: Side) -> Senses {
   own = @lizard(side)
   rival = @lizard(side.other())
   Senses {
@@ -64,7 +74,7 @@ fn Frame.senses(self, side: Side) -> Senses {
     is_leaning: own.is_leaning(),
     is_leaned_on: rival.is_leaning(),
     is_shaded: @is_in_rivals_shade(side),
-    gap: own.steps_back + rival.steps_back,
+    gap: @gap(),
     sun_degrees: sand.sun_degrees(@minute),
     falls: own.falls,
     rival_falls: rival.falls,
@@ -100,7 +110,7 @@ pub proof fn rivals_toes_are_hidden(frame: Frame, rule: Rule, other_toes: [ToeHe
 
 // Makes a move, on the hope that the rival will be there for a lean.
 fn Lizard.after_move(self, move: Move) -> Lizard {
-  if 0 < @minutes_down < fall_minutes {
+  if @stays_down() {
     sprawl = Stance { planted: balance.all_planted, posture: :upright }
     return Lizard { ..self, stance: sprawl, minutes_down: @minutes_down + 1 }
   }

@@ -1,5 +1,6 @@
 // The terminal's tables about a followed lizard.
 import unicode
+import ./conduct { Obeyed }
 import ./toes { degrees }
 import ./tournament { Result, Tournament, View }
 
@@ -32,8 +33,39 @@ fn matches(played: Tournament, view: View) -> Text {
   unicode.format_table(rows, [:left, :left, :left, :right, :right, :right, :right])
 }
 
+fn clause_number(obeyed: Obeyed) -> Text {
+  match obeyed {
+    :clause(index) => "{index + 1}"
+    :no_clause => "-"
+    :down => "down"
+  }
+}
+
+fn replay(played: Tournament, view: View) -> Text {
+  side = view.side_in(played.closest)
+  var rows: List<List<Text>> = [
+    ["Minute", "Motion", "Footwork", "Gap", "Toe", "State", "Rival toe", "Rival state"],
+  ]
+  for done, turn in conduct.replayed_turns(played, view) {
+    frame = played.replay[done + 1]
+    rows.push([
+      "{frame.minute}",
+      clause_number(turn.motion),
+      clause_number(turn.footwork),
+      "{frame.gap()}",
+      degrees(frame.lizard(side).hottest_toe()),
+      frame.state(side),
+      degrees(frame.lizard(side.other()).hottest_toe()),
+      frame.state(side.other()),
+    ])
+  }
+
+  title = "Replay: {played.replayed(side)} on the {side.name} side, against {played.replayed(side.other())}"
+  "{title}\n{unicode.format_table(rows, [:right, :right, :right, :right, :right, :left, :right, :left])}"
+}
+
 // Returns each table after a blank line, or nothing if no lizard is followed.
 pub fn as_text(played: Tournament) -> Text {
   view = played.view else return ""
-  "\n{matches(played, view)}"
+  "\n{matches(played, view)}\n{replay(played, view)}"
 }

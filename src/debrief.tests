@@ -1,4 +1,5 @@
 import ./bout
+import ./entries
 import ./samples { hottest_of, in_degrees }
 import ./sand { Side }
 
@@ -34,6 +35,29 @@ test "each match in view has a row, with rivals in standings order and west befo
     }
 
     expect rows_of(matches(samples.following(whole, view), view)) == expected
+  }
+}
+
+test "the replay's table has the followed lizard first, on either side" {
+  var played = tournament.play(entries.parse("""
+    Ida: lean if touching; step closer; lift the hottest
+    Sly: step aside if leaned on; step closer; swap diagonals if heat above 31
+    """))
+  side = each(Side.all)
+  view = View { entrant: 1, side }
+  played.follow(view)
+  (title, some(rest)) = replay(played, view).cut('\n') else panic("it has no rows")
+  expect title == "Replay: Sly on the {side.name} side, against Ida"
+  expect rows_of(rest).size == played.closest.minutes
+  for done, (clauses, own, rival) in [
+    ("2 - 2", "standing", "standing"),
+    ("2 3 0", "standing", "standing"),
+    ("2 3 0", "leaned on", "leaning"),
+    ("1 3 1", "standing", "toppled"),
+  ] {
+    frame = played.replay[done + 1]
+    heats = [side, side.other()].map(whose => in_degrees(hottest_of(frame.lizard(whose))))
+    expect rows_of(rest)[done] == "{done + 1} {clauses} {heats[0]} {own} {heats[1]} {rival}"
   }
 }
 

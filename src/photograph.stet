@@ -23,18 +23,8 @@ fn status(frame: Frame, side: Side, is_dive: Bool = false) -> Text {
     return "{heat} · {if frame.winner() == side { "the winner" } else { "under the sand" }}"
   }
 
-  doing = if lizard.is_down() {
-    "toppled"
-  } else if lizard.is_leaning() {
-    "leaning"
-  } else if frame.lizard(side.other()).is_leaning() {
-    "leaned on"
-  } else {
-    "standing"
-  }
-
   lifted = balance.lifted_count(lizard.on_sand())
-  "{heat} · {doing} · {lifted.with_noun("foot", "feet")} up"
+  "{heat} · {frame.state(side)} · {lifted.with_noun("foot", "feet")} up"
 }
 
 fn clock(minute: Int) -> Text { "{10 + minute / 60}:{(minute % 60).zero_pad(2)}" }

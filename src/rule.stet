@@ -52,6 +52,7 @@ pub type FootCount = Int where 1 <= it <= 4
 pub type Footwork = swap_diagonals | lift_hottest(FootCount?) | stand_on(Planted) | hold
 
 pub type Action = motion(Motion) | footwork(Footwork)
+pub type Kind = motion | footwork
 
 // An `unless` clause applies just when the same clause with `if` wouldn't.
 pub data Clause { action: Action, conditions: List<Condition> = [], is_unless: Bool = false }
@@ -91,7 +92,11 @@ fn Condition.holds(self, senses: Senses) -> Bool {
   answer != @is_negated
 }
 
-fn Clause.applies(self, senses: Senses) -> Bool {
+pub fn Clause.kind(self) -> Kind {
+  if @action is :motion(_) { :motion } else { :footwork }
+}
+
+pub fn Clause.applies(self, senses: Senses) -> Bool {
   @conditions.all(condition => condition.holds(senses)) != @is_unless
 }
 
@@ -193,4 +198,9 @@ pub fn Rule.decide(self, senses: Senses) -> Move uses nothing {
   }
 
   Move { motion, planted: footwork.planted(motion, senses) }
+}
+
+// Returns the position of the clause of this kind that `decide` obeys.
+pub fn Rule.first_to_apply(self, kind: Kind, senses: Senses) -> Size? {
+  @clauses.find_where(clause => clause.kind() == kind and clause.applies(senses))
 }
