@@ -1,5 +1,5 @@
 import ./entries
-import ./rule { Clause }
+import ./samples
 
 fn obeyed_in(turns: [Turn]) -> List<(Obeyed, Obeyed)> {
   turns.map(turn => (turn.motion, turn.footwork))
@@ -44,4 +44,51 @@ test "the clauses reported for a minute are enough to give its move" (west: Rule
       expect (after.stance.posture != :upright) == (move.motion == :lean)
     }
   }
+}
+
+// Counts a minute at a time in the ticket's words. The rows are the clauses, then no motion, no
+// footwork and down.
+fn add_match(edit rows: List<Tally>, own: Rule, side: Side, frames: [Frame]) {
+  for minute in 1..frames.size {
+    after = frames[minute].lizard(side)
+    if after.minutes_down > 1 {
+      rows[own.clauses.size + 2].obeyed += 1
+      continue
+    }
+
+    for spare, is_motion in [true, false] {
+      applying = List.filled_by(own.clauses.size, at => at).filter(at => {
+        (own.clauses[at].action is :motion(_)) == is_motion
+          and own.clauses[at].applies(frames[minute - 1].senses(side))
+      })
+
+      first = applying.first() else own.clauses.size + spare
+      rows[first].obeyed += 1
+      rows[first].falls += after.falls - frames[minute - 1].lizard(side).falls
+      for later in applying.filter(at => at != first) { rows[later].overruled += 1 }
+    }
+  }
+}
+
+fn check_accounts(played: Tournament) {
+  for view in samples.every_view(played.field.size) {
+    own = played.field[view.entrant].rule
+    var rows = List.filled(own.clauses.size + 3, Tally { obeyed: 0, falls: 0 })
+    for index, rival in played.field {
+      if index == view.entrant or view.rival is some(only) and only != index { continue }
+      if view.side != Side.east { add_match(edit rows, own, :west, bout.play(own, rival.rule)) }
+      if view.side != Side.west { add_match(edit rows, own, :east, bout.play(rival.rule, own)) }
+    }
+
+    found = account(played, view)
+    expect found.clauses + [found.no_motion, found.no_footwork, found.down] == rows
+  }
+}
+
+test "the account matches a plain count, for the samples" {
+  check_accounts(samples.field_of(each([2, 3, 6, 8], [5, 7, 9, 11], [1, 10, 12])))
+}
+
+test "the account matches a plain count, for any rules" (ann: Rule, bob: Rule) {
+  check_accounts(samples.duel_of(ann, bob))
 }

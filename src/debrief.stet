@@ -1,6 +1,6 @@
 // The terminal's tables about a followed lizard.
 import unicode
-import ./conduct { Obeyed }
+import ./conduct { Obeyed, Tally }
 import ./toes { degrees }
 import ./tournament { Result, Tournament, View }
 
@@ -31,6 +31,23 @@ fn matches(played: Tournament, view: View) -> Text {
   ]
   for result in in_order { rows.push(match_row(played, view, result)) }
   unicode.format_table(rows, [:left, :left, :left, :right, :right, :right, :right])
+}
+
+fn clause_row(number: Str, wording: Str, tally: Tally) -> List<Text> {
+  [number, wording, "{tally.obeyed}", "{tally.overruled}", "{tally.falls}"]
+}
+
+fn clauses(played: Tournament, view: View) -> Text {
+  account = conduct.account(played, view)
+  var rows: List<List<Text>> = [["", "Clause", "Obeyed", "Overruled", "Falls"]]
+  for index, wording in played.field[view.entrant].clause_wordings() {
+    rows.push(clause_row(clause_number(:clause(index)), wording, account.clauses[index]))
+  }
+
+  rows.push(clause_row("", "no motion", account.no_motion))
+  rows.push(clause_row("", "no footwork", account.no_footwork))
+  rows.push(clause_row("", "down", account.down))
+  unicode.format_table(rows, [:right, :left, :right, :right, :right])
 }
 
 fn clause_number(obeyed: Obeyed) -> Text {
@@ -67,5 +84,5 @@ fn replay(played: Tournament, view: View) -> Text {
 // Returns each table after a blank line, or nothing if no lizard is followed.
 pub fn as_text(played: Tournament) -> Text {
   view = played.view else return ""
-  "\n{matches(played, view)}\n{replay(played, view)}"
+  "\n{matches(played, view)}\n{clauses(played, view)}\n{replay(played, view)}"
 }

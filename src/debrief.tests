@@ -38,6 +38,21 @@ test "each match in view has a row, with rivals in standings order and west befo
   }
 }
 
+test "each clause has a row, in the page's words, however many there are" {
+  played = samples.duel("{" HOLD  if sun above 80;;".repeat(9)} Swap diagonals", "plant all")
+  view = View { entrant: 0 }
+  minutes = played.results.sum(result => result.minutes)
+  lines = clauses(played, view).lines()
+  expect lines[9].starts_with(" 9  hold if sun above 80  ") and lines[10].starts_with("10  swap ")
+  expect rows_of(clauses(played, view))[8..] == [
+    "9 hold if sun above 80 0 0 0",
+    "10 swap diagonals {minutes} 0 0",
+    "no motion {minutes} 0 0",
+    "no footwork 0 0 0",
+    "down 0 0 0",
+  ]
+}
+
 test "the replay's table has the followed lizard first, on either side" {
   var played = tournament.play(entries.parse("""
     Ida: lean if touching; step closer; lift the hottest
@@ -49,7 +64,7 @@ test "the replay's table has the followed lizard first, on either side" {
   (title, some(rest)) = replay(played, view).cut('\n') else panic("it has no rows")
   expect title == "Replay: Sly on the {side.name} side, against Ida"
   expect rows_of(rest).size == played.closest.minutes
-  for done, (clauses, own, rival) in [
+  for done, (numbers, own, rival) in [
     ("2 - 2", "standing", "standing"),
     ("2 3 0", "standing", "standing"),
     ("2 3 0", "leaned on", "leaning"),
@@ -57,7 +72,7 @@ test "the replay's table has the followed lizard first, on either side" {
   ] {
     frame = played.replay[done + 1]
     heats = [side, side.other()].map(whose => in_degrees(hottest_of(frame.lizard(whose))))
-    expect rows_of(rest)[done] == "{done + 1} {clauses} {heats[0]} {own} {heats[1]} {rival}"
+    expect rows_of(rest)[done] == "{done + 1} {numbers} {heats[0]} {own} {heats[1]} {rival}"
   }
 }
 

@@ -9,6 +9,11 @@ import ./rule {
 // `wording` is the rule as it was entered, in lower case and with its spacing tidied.
 pub data Entrant { name: Text, wording: Text, rule: Rule }
 
+// Returns the wording of each clause of the rule, in order. No clause can have a semicolon in it.
+pub fn Entrant.clause_wordings(self) -> List<Text> {
+  @wording.split_text("; ").map(words => Text(words))
+}
+
 pub data BadEntry { line_number: Int, message: Text }
 
 type Mistake { message: Text }

@@ -145,5 +145,6 @@ test "a damaged form is accepted or refused, and what's accepted reads back" (
   field = parse("{form[..cut]}{with_text}{form[cut + 1..]}") catch _ { return }
   for entrant in field {
     expect parse("{entrant.name}: {entrant.wording}") == [entrant]
+    expect entrant.clause_wordings().map(words => parse_clause(words)) == entrant.rule.clauses
   }
 }
