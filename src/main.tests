@@ -1,5 +1,6 @@
 // These tests run the real main on a simulated machine.
 import server/scenarios { CommandResult, read_file, read_file_bytes, run_command, write_file }
+import ./cases
 import ./samples
 
 const duel = "Rock: plant all\nDancer: swap diagonals\n"
@@ -128,6 +129,14 @@ test "the page follows the lizard that's named, whatever the case and spacing" w
     whole = tournament.play(entries.parse("{roster}{duel}"))
     expect run_command("duel {arguments}").stdout.starts_with(standings.as_text(whole))
     expect read_file("sports-page.svg") == page.render(samples.following(whole, view))
+  })
+}
+
+test "a followed lizard's tables are laid out as in the owner's examples" with scenarios {
+  example = cases.followed[each(0..cases.followed.size)]
+  with_tool(() => {
+    write_file("mine.txt", example.form)
+    expect run_command(example.arguments) == CommandResult { exit_code: 0, stdout: example.printed }
   })
 }
 
