@@ -3,14 +3,16 @@ import markup
 import ./balance
 import ./bout { Frame }
 import ./chart
+import ./conduct { Obeyed }
 import ./film { Film, through_dive }
 import ./halftone { zoom }
 import ./incidents
 import ./portrait
+import ./rule { Kind }
 import ./sand { Side }
 import ./toes
-import ./tournament { Tournament }
-import ./typeset { Column, Font, ink, paper, red }
+import ./tournament { Tournament, View }
+import ./typeset { Column, Face, Font, ink, paper, red }
 
 pub const width = 2 * halftone.half_width * zoom
 const height = (halftone.top - halftone.bottom) * zoom
@@ -95,6 +97,56 @@ fn picture(film: Film, frames: [Frame]) -> Column {
   column
 }
 
+const band_padding = 12
+const band_label_width = 84
+
+// Shows each shot's wording in turn, with room for the longest. Nothing is obeyed at the start.
+fn obeyed_wording(film: Film, wordings: [Text], kind: Kind, by_shot: [Obeyed?]) -> Column {
+  var column = Column { width: width - band_label_width - 2 * band_padding }
+  var distinct = List<Obeyed?>()
+  for obeyed in by_shot { distinct.push_unique(obeyed) }
+  for obeyed in distinct {
+    words: Text = match obeyed {
+      none => "yet to start"
+      some(:clause(index)) => wordings[index]
+      some(:no_clause) => "no {kind.name}"
+      some(:down) => "down"
+    }
+
+    face: Face = if obeyed is some(:clause(_)) { :bold } else { :italic }
+    var lines = Column { width: column.width }
+    lines.add_paragraph(Font { size: 18, face, color: paper }, words)
+    column.draw(film.shown(shot => by_shot[shot] == obeyed, Html.join(lines.parts)))
+    column.height = max(column.height, lines.height)
+  }
+
+  column
+}
+
+// The clauses go in a band of their own, where no length of wording can cover a lizard.
+fn clause_band(played: Tournament, view: View, film: Film) -> Column {
+  followed = played.field[view.entrant]
+  turns = through_dive(conduct.replayed_turns(played, view))
+  label = Font { size: 15, color: paper }
+  title = "Following {followed.name} on the {view.side_in(played.closest).name} side. This minute it obeys:"
+  var text = Column { width: width - 2 * band_padding, height: 6 }
+  text.add_paragraph(label, title)
+  for (kind, heading) in [(Kind.motion, "Motion"), (Kind.footwork, "Footwork")] {
+    var by_shot: List<Obeyed?> = [none]
+    for turn in turns { by_shot.push(turn.obeyed(kind)) }
+    wording = obeyed_wording(film, followed.clause_wordings(), kind, by_shot)
+    text.draw(label.line(heading, 0, text.height + 18, band_label_width))
+    text.place(wording, band_label_width)
+    text.skip(wording.height)
+  }
+
+  var band = Column { width }
+  band.draw("<rect x='-1' width='{width + 2}' height='{text.height + 8}' fill='{ink}'/>")
+  band.place(text, band_padding)
+  band.skip(text.height + 8)
+  band
+}
+
 fn add_caption(edit column: Column, film: Film, words: Str, color: Literal, from: Int, until: Int) {
   var caption = Column { width }
   caption.add_paragraph(Font { size: 20, face: :bold, color }, words)
@@ -151,6 +203,7 @@ pub fn render(played: Tournament) -> Column {
   var column = Column { width }
   column.add(scoreboard(played, film))
   column.add(picture(film, played.replay))
+  if played.view is some(view) { column.add(clause_band(played, view, film)) }
   column.skip(8)
   column.add(captions(played, film))
   column.skip(8)

@@ -1,4 +1,5 @@
 import html
+import ./debrief
 import ./entries
 import ./page
 import ./samples { hottest_of, in_degrees }
@@ -217,4 +218,76 @@ test "the key shows the dots that the picture uses for each temperature" {
   expected.push("Toes")
   for heat in [30, 38, 45] { expected.append([halftone.toe_dot(heat * 100), "{heat}°"]) }
   expect entries == expected
+}
+
+const wordy = "lean if {"not rival down and falls below 9 and ".repeat(4)}touching"
+
+// Between them these have a fall, minutes with no clause of each kind, and a clause that wraps.
+const followed_rules: List<List<Text>> = [
+  [wordy, "step closer if gap above 0", "lift the hottest if heat above 31"],
+  ["step aside if leaned on", "swap diagonals if held above 1", "step closer if gap above 0"],
+]
+
+fn followed_duel(view: View) -> Tournament {
+  samples.following(samples.duel(followed_rules[0].join(";"), followed_rules[1].join(";")), view)
+}
+
+test "the followed samples have all that they say they have" {
+  side = each(Side.all)
+  turns = [View { entrant: 0, side }, View { entrant: 1, side }].flat_map(
+    view => conduct.replayed_turns(followed_duel(view), view)
+  )
+  expect turns.any(turn => turn.motion == :clause(0)) and turns.any(turn => turn.motion is :down)
+  expect Kind.all.all(kind => turns.any(turn => turn.obeyed(kind) is :no_clause))
+}
+
+// Returns the lines of text in the band that begins where the picture ends.
+fn band_lines(marks: [Mark]) -> List<Mark> {
+  foot = viewer.picture_edge(marks).spot(0.0, F64(height))
+  band = viewer.the_one(marks, mark => mark.is_a("rect") and mark.spot() == foot)
+  depth = band.get("height").to_int() else panic("it has no height")
+
+  // A line's letters reach 5 pixels below its baseline, and 15 above.
+  text_between(marks, height + 15, height + depth - 5).sorted_by(line => line.anchor().y)
+}
+
+test "in each shot, the band under the picture words the clauses that the terminal numbers" {
+  view = View { entrant: each(0, 1), side: each(Side.west, Side.east) }
+  played = followed_duel(view)
+  rows = debrief.as_text(played).lines().last_items(played.closest.minutes).map(line => Text(line))
+  shown = Viewer(page.render(played))
+  expect shown.shots().size == played.closest.minutes + 2
+  for shot, time in shown.shots() {
+    minute = samples.frame_in(played, shot).minute
+    var expected = "Following {["Ann", "Bob"][view.entrant]} on the {view.side?.name else ""} side. This minute it obeys:"
+    for column, kind in ["Motion", "Footwork"] {
+      words: Text = if minute == 0 {
+        "yet to start"
+      } else {
+        cell = rows[minute - 1].words().list()[column + 1]
+        match cell.to_int() {
+          some(number) => followed_rules[view.entrant][number - 1]
+          none => if cell == "-" { "no {kind.lower_ascii()}" } else { Text(cell) }
+        }
+      }
+
+      expected.add(" {kind} {words}")
+    }
+
+    marks = shown.seen_at(time)
+    lines = band_lines(marks)
+    expect lines.map(line => line.words()).join(" ") == expected
+    expect lines.all(line => line.get("fill") == paper)
+    check_scoreboard(played, shot, marks)
+    check_exclamations(played, shot, marks)
+  }
+}
+
+test "a long clause is wrapped, and not squeezed" {
+  shown = Viewer(page.render(followed_duel(View { entrant: 0 })))
+  lines = band_lines(shown.seen_at(shown.shots()[3])).filter(line => line.get("font-size") == "18")
+  expect lines.size == 3 and "{lines[0].words()} {lines[1].words()}" == wordy
+  for line in lines {
+    expect Font { size: 18, face: :bold }.width(line.words()) <= F64(width - 108)
+  }
 }
