@@ -57,4 +57,5 @@
 - The chart labels every tenth minute, or every minute of a match that's shorter than ten.
 - The clauses that a followed lizard obeyed are in a band along the foot of the photograph, which has
   room for the longest. It shows none before the first minute, and the last minute's during the dive.
+  The replay pauses on the minute in which each clause is first shown.
 - `--side` takes just `west` or `east`, in lower case.

@@ -20,8 +20,9 @@ const slow_minutes = 6
 const time_to_read = 2800
 const time_to_gloat = 4500
 
-// The last minutes run slowly, and a shot is held if its caption would otherwise go unread.
-pub fn Film.new(frames: [Frame]) -> Film {
+// The last minutes run slowly, and a shot is held if its caption would otherwise go unread. So is
+// each of `held_minutes`.
+pub fn Film.new(frames: [Frame], held_minutes: [Int] = []) -> Film {
   news = incidents.by_minute(frames)
   fatal = incidents.fatal_betrayal(frames)
   var shots = List<Shot>(), start = 0
@@ -35,6 +36,7 @@ pub fn Film.new(frames: [Frame]) -> Film {
       length = max(length, time_to_read - quiet_minutes * quick_minute)
     }
 
+    if held_minutes.has(minute) { length = max(length, time_to_read) }
     if fatal == minute { length = time_to_gloat }
     start += length
   }

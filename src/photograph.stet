@@ -147,6 +147,19 @@ fn clause_band(played: Tournament, view: View, film: Film) -> Column {
   band
 }
 
+// Returns the minutes in which a clause is first shown. A quick minute is too short to read it in.
+fn new_clause_minutes(played: Tournament) -> List<Int> {
+  view = played.view else return []
+  var minutes = List<Int>(), seen = Set<Size>()
+  for done, turn in conduct.replayed_turns(played, view) {
+    for kind in Kind.all {
+      if turn.obeyed(kind) is :clause(index) and seen.add(index) { minutes.push(done + 1) }
+    }
+  }
+
+  minutes
+}
+
 fn add_caption(edit column: Column, film: Film, words: Str, color: Literal, from: Int, until: Int) {
   var caption = Column { width }
   caption.add_paragraph(Font { size: 20, face: :bold, color }, words)
@@ -199,7 +212,7 @@ fn key() -> Column {
 }
 
 pub fn render(played: Tournament) -> Column {
-  film = Film(played.replay)
+  film = Film(played.replay, new_clause_minutes(played))
   var column = Column { width }
   column.add(scoreboard(played, film))
   column.add(picture(film, played.replay))

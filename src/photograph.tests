@@ -291,3 +291,17 @@ test "a long clause is wrapped, and not squeezed" {
     expect Font { size: 18, face: :bold }.width(line.words()) <= F64(width - 108)
   }
 }
+
+test "a clause stays up long enough to read when it's first shown, and only then" {
+  whole = samples.duel("swap diagonals if held above 2; hold", "swap diagonals")
+  played = samples.following(whole, View { entrant: 0 })
+  expect new_clause_minutes(whole) == [] and new_clause_minutes(played) == [1, 4]
+
+  svg = page.render(played)
+  (_, some(rest)) = svg.cut_text(" dur='") else panic("nothing moves")
+  milliseconds = rest.cut('m').0.to_float() else panic("it has no length")
+  ends = Viewer(svg).shots()
+  for minute in [1, 4] {
+    expect ((ends[minute] - ends[minute - 1]) * milliseconds).round() >= 2800.0
+  }
+}
