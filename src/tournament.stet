@@ -226,6 +226,15 @@ pub fn View.side_in(self, result: Result) -> Side {
   if result.west.entrant == @entrant { :west } else { :east }
 }
 
+spec fn is_in_view(played: Result, view: View) -> Bool {
+  (west, east) = (played.west.entrant, played.east.entrant)
+  if west == view.entrant {
+    return view.side != Side.east and (view.rival else east) == east
+  }
+
+  east == view.entrant and view.side != Side.west and (view.rival else west) == west
+}
+
 fn View.has(self, result: Result) -> Bool {
   side = @side_in(result)
   result.showing(side).entrant == @entrant
@@ -234,7 +243,9 @@ fn View.has(self, result: Result) -> Bool {
 }
 
 pub fn View.matches(self, results: [Result]) -> List<Result> {
-  results.filter(result => @has(result))
+  claim result == results.filter(each => is_in_view(each, self))
+
+  results.filter(each => @has(each))
 }
 
 pub type Tournament {
@@ -300,12 +311,27 @@ pub fn play(field: Field) -> Tournament {
 
 // The view has to have a match in it, as it does for any lizard and any other as its rival.
 pub fn Tournament.follow(edit self, view: View) {
+  claim identical(@field, old @field) and @results == old @results and @standings == old @standings
+  claim @view == view and @results.has(@closest) and is_in_view(@closest, view)
+  claim every other in @results {
+    if is_in_view(other, view) { @closest.margin <= other.margin }
+  }
+
+  claim is_first_of_the_longest(@closest, view.matches(@results))
+  claim @replay == bout.play(@field[@closest.west.entrant].rule, @field[@closest.east.entrant].rule)
+
   @view = view
   @closest = closest_of(view.matches(@results))
   @replay = bout.play(@field[@closest.west.entrant].rule, @field[@closest.east.entrant].rule)
 }
 
-pub fn Tournament.replays_the_days_closest(self) -> Bool { @closest == closest_of(@results) }
+pub fn Tournament.replays_the_days_closest(self) -> Bool {
+  claim if result {
+    every other in @results { @closest.margin <= other.margin }
+  }
+
+  @closest == closest_of(@results)
+}
 
 pub fn Tournament.name(self, entrant: Size) -> Str { @field[entrant].name }
 
