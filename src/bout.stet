@@ -257,7 +257,7 @@ pub fn Frame.is_over(self) -> Bool {
 }
 
 // Whether a lizard did just what it chose, or else lay where it had fallen, and its counts kept up.
-spec fn is_true_to_move(before: Lizard, move: Move, after: Lizard) -> Bool {
+pub spec fn is_true_to_move(before: Lizard, move: Move, after: Lizard) -> Bool {
   if after.side != before.side { return false }
   if after.falls != before.falls + if after.just_toppled() { 1 } else { 0 } { return false }
   held = if after.on_sand() == before.on_sand() { before.minutes_held + 1 } else { 1 }

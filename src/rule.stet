@@ -200,7 +200,53 @@ pub fn Rule.decide(self, senses: Senses) -> Move uses nothing {
   Move { motion, planted: footwork.planted(motion, senses) }
 }
 
+// Whether the first clause of this kind to apply is at this position, or else there's none.
+pub spec fn is_first_to_apply(clauses: [Clause], kind: Kind, senses: Senses, at: Size?) -> Bool {
+  (at is none or at is some(first) and first < clauses.size) and every index, clause in clauses {
+    is_candidate = (clause.action is :motion(_)) == (kind is :motion) and clause.applies(senses)
+    if at is none or at is some(first) and index <= first { is_candidate == (at == index) }
+  }
+}
+
+// Whether a move does what the clause at this position says, or else stays or holds.
+pub spec fn is_obeyed(
+  move: Move,
+  clauses: [Clause],
+  kind: Kind,
+  senses: Senses,
+  at: Size?,
+) -> Bool {
+  index = at
+    else return if kind is :motion { move.motion is :stay } else { move.planted == senses.planted }
+
+  index < clauses.size and match clauses[index].action {
+    :motion(motion) => kind is :motion and move.motion == motion
+    :footwork(footwork) =>
+      kind is :footwork and move.planted == footwork.planted(move.motion, senses)
+  }
+}
+
+proof fn skip_to_first(clauses: [Clause], kind: Kind, senses: Senses, end: Size) {
+  require end <= clauses.size
+  require every index in 0..end {
+    not (clauses[index].kind() == kind and clauses[index].applies(senses))
+  }
+
+  claim if kind is :motion {
+    first_motion(clauses, senses) == first_motion(clauses[end..], senses)
+  } else {
+    first_footwork(clauses, senses) == first_footwork(clauses[end..], senses)
+  }
+
+  if end > 0 { skip_to_first(clauses, kind, senses, end - 1) }
+}
+
 // Returns the position of the clause of this kind that `decide` obeys.
 pub fn Rule.first_to_apply(self, kind: Kind, senses: Senses) -> Size? {
+  claim is_first_to_apply(@clauses, kind, senses, result)
+  claim is_obeyed(@decide(senses), @clauses, kind, senses, result) by {
+    skip_to_first(@clauses, kind, senses, result else @clauses.size)
+  }
+
   @clauses.find_where(clause => clause.kind() == kind and clause.applies(senses))
 }
