@@ -37,6 +37,7 @@ spec fn Turn.is_true_of(self, rule: Rule, side: Side, before: Frame, after: Fram
 }
 
 fn Turn.new(rule: Rule, side: Side, before: Frame, after: Frame) -> Turn {
+  claim result.fits(rule)
   claim if moves_by_rule(rule, side, before, after) { result.is_true_of(rule, side, before, after) }
 
   senses = before.senses(side)
@@ -58,7 +59,7 @@ fn Turn.new(rule: Rule, side: Side, before: Frame, after: Frame) -> Turn {
 
 // Returns a turn for each minute from 1.
 fn turns_in(rule: Rule, side: Side, frames: [Frame]) -> List<Turn> {
-  claim result.size == frames.size - 1
+  claim result.size == frames.size - 1 and every turn in result { turn.fits(rule) }
   claim every done, turn in result {
     if moves_by_rule(rule, side, frames[done], frames[done + 1]) {
       turn.is_true_of(rule, side, frames[done], frames[done + 1])
@@ -74,7 +75,8 @@ fn turns_of(played: Tournament, view: View, game: Result) -> List<Turn> {
   spec side = view.side_in(game)
   spec match_frames =
     bout.play(played.field[game.west.entrant].rule, played.field[game.east.entrant].rule)
-  claim result.size == match_frames.size - 1
+  claim result.size == match_frames.size - 1 and every turn in result { turn.fits(own) }
+  claim if game.reports(match_frames) { result.size == game.minutes }
   claim if game.showing(side).entrant == view.entrant {
     every done, turn in result {
       turn.is_true_of(own, side, match_frames[done], match_frames[done + 1])
@@ -105,9 +107,69 @@ fn Turn.overrules(self, clause: Clause, index: Size) -> Bool {
   @obeyed(clause.kind()) is :clause(at) and at < index and clause.applies(@senses)
 }
 
+// The sum of Obeyed over the clauses of one kind.
+spec fn obeyed_in(tallies: [Tally], clauses: [Clause], kind: Kind) -> Int {
+  if tallies.size == 0 or tallies.size > clauses.size { return 0 }
+  last = tallies.size - 1
+  obeyed_in(tallies[..last], clauses, kind)
+    + if clauses[last].kind() == kind { tallies[last].obeyed } else { 0 }
+}
+
+// Whether Obeyed adds up to this many minutes for the body, and again for the feet.
+spec fn Account.adds_up_to(self, minutes: Int, rule: Rule) -> Bool {
+  @clauses.size == rule.clauses.size
+    and obeyed_in(@clauses, rule.clauses, :motion) + @no_motion.obeyed + @down.obeyed == minutes
+    and obeyed_in(@clauses, rule.clauses, :footwork) + @no_footwork.obeyed + @down.obeyed == minutes
+}
+
+// Whether a turn has a row to be counted in for the body, and one for the feet.
+spec fn Turn.fits(self, rule: Rule) -> Bool {
+  (@motion is :down) == (@footwork is :down) and every kind in Kind.all {
+    if @obeyed(kind) is :clause(at) { at < rule.clauses.size and rule.clauses[at].kind() == kind }
+  }
+}
+
+spec fn obeyed_before(turns: [Turn], kind: Kind, end: Int) -> Int {
+  turns.count(turn => turn.obeyed(kind) is :clause(at) and at < end)
+}
+
+proof fn count_one_clause(rule: Rule, turns: [Turn], kind: Kind, index: Size) {
+  require index < rule.clauses.size and every turn in turns { turn.fits(rule) }
+  claim obeyed_before(turns, kind, index + 1)
+    == obeyed_before(turns, kind, index)
+      + if rule.clauses[index].kind() == kind {
+        turns.count(turn => turn.obeyed(kind) == :clause(index))
+      } else {
+        0
+      }
+}
+
+proof fn count_every_row(rule: Rule, turns: [Turn], kind: Kind) {
+  require every turn in turns { turn.fits(rule) }
+  claim turns.size
+    == obeyed_before(turns, kind, rule.clauses.size)
+      + turns.count(turn => turn.obeyed(kind) == :no_clause)
+      + turns.count(turn => turn.obeyed(:motion) == :down)
+}
+
 fn account_of(rule: Rule, turns: [Turn]) -> Account {
+  proved require every turn in turns { turn.fits(rule) }
+  claim result.adds_up_to(turns.size, rule) by {
+    count_every_row(rule, turns, :motion)
+    count_every_row(rule, turns, :footwork)
+  }
+
   var clauses = List<Tally>()
   for index, clause in rule.clauses {
+    invariant clauses.size == index
+    invariant obeyed_in(clauses, rule.clauses, :motion) == obeyed_before(turns, :motion, index)
+    invariant obeyed_in(clauses, rule.clauses, :footwork) == obeyed_before(turns, :footwork, index)
+
+    proof {
+      count_one_clause(rule, turns, :motion, index)
+      count_one_clause(rule, turns, :footwork, index)
+    }
+
     overruled = turns.count(turn => turn.overrules(clause, index))
     clauses.push(Tally { ..tally(turns, clause.kind(), :clause(index)), overruled })
   }
@@ -122,7 +184,30 @@ fn account_of(rule: Rule, turns: [Turn]) -> Account {
 
 // Totals what each clause did over the matches in view.
 pub fn account(played: Tournament, view: View) -> Account {
+  // `tournament.play` claims this of its results, and following leaves them alone.
+  spec is_reported = every game in played.results {
+    game.west.entrant < played.field.size
+      and game.east.entrant < played.field.size
+      and game.reports(
+        bout.play(played.field[game.west.entrant].rule, played.field[game.east.entrant].rule)
+      )
+  }
+
+  claim if is_reported {
+    result.adds_up_to(
+      view.matches(played.results).sum(game => game.minutes),
+      played.field[view.entrant].rule,
+    )
+  }
+
+  games = view.matches(played.results)
   var turns = List<Turn>()
-  for result in view.matches(played.results) { turns.append(turns_of(played, view, result)) }
+  for done, game in games {
+    invariant every turn in turns { turn.fits(played.field[view.entrant].rule) }
+    invariant if is_reported { turns.size == games[..done].sum(each => each.minutes) }
+
+    turns.append(turns_of(played, view, game))
+  }
+
   account_of(played.field[view.entrant].rule, turns)
 }

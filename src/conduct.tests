@@ -1,7 +1,7 @@
 import ./entries
 import ./samples
 
-fn obeyed_in(turns: [Turn]) -> List<(Obeyed, Obeyed)> {
+fn choices_in(turns: [Turn]) -> List<(Obeyed, Obeyed)> {
   turns.map(turn => (turn.motion, turn.footwork))
 }
 
@@ -10,7 +10,7 @@ test "a lizard obeys its rule in the minute that it falls, and is down for two m
     entries.parse("A: hold if falls above 0; lean if falls below 1; lean if falls below 1\nB: hold")
   side = each(Side.all)
   turns = turns_in(field[0].rule, side, bout.play(field[Int(side)].rule, field[1 - Int(side)].rule))
-  expect obeyed_in(turns[..4])
+  expect choices_in(turns[..4])
     == [(:clause(1), :no_clause), (:down, :down), (:down, :down), (:no_clause, :clause(0))]
   expect turns[..4].map(turn => turn.fell) == [true, false, false, false]
 }

@@ -22,7 +22,7 @@ spec fn betrayals_in(frames: [Frame], end: Int, side: Side) -> Int {
 }
 
 // Whether a result has the figures of the match with these frames.
-spec fn Result.reports(self, frames: [Frame]) -> Bool {
+pub spec fn Result.reports(self, frames: [Frame]) -> Bool {
   last = frames.last() else return false
   (@winner, @minutes, @margin) == (last.winner(), last.minute, last.margin())
     and (@west.falls, @east.falls) == (last.west.falls, last.east.falls)
