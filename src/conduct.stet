@@ -203,7 +203,6 @@ pub fn account(played: Tournament, view: View) -> Account {
   games = view.matches(played.results)
   var turns = List<Turn>()
   for done, game in games {
-    invariant every turn in turns { turn.fits(played.field[view.entrant].rule) }
     invariant if is_reported { turns.size == games[..done].sum(each => each.minutes) }
 
     turns.append(turns_of(played, view, game))

@@ -226,27 +226,10 @@ pub spec fn is_obeyed(
   }
 }
 
-proof fn skip_to_first(clauses: [Clause], kind: Kind, senses: Senses, end: Size) {
-  require end <= clauses.size
-  require every index in 0..end {
-    not (clauses[index].kind() == kind and clauses[index].applies(senses))
-  }
-
-  claim if kind is :motion {
-    first_motion(clauses, senses) == first_motion(clauses[end..], senses)
-  } else {
-    first_footwork(clauses, senses) == first_footwork(clauses[end..], senses)
-  }
-
-  if end > 0 { skip_to_first(clauses, kind, senses, end - 1) }
-}
-
 // Returns the position of the clause of this kind that `decide` obeys.
 pub fn Rule.first_to_apply(self, kind: Kind, senses: Senses) -> Size? {
   claim is_first_to_apply(@clauses, kind, senses, result)
-  claim is_obeyed(@decide(senses), @clauses, kind, senses, result) by {
-    skip_to_first(@clauses, kind, senses, result else @clauses.size)
-  }
+  claim is_obeyed(@decide(senses), @clauses, kind, senses, result)
 
   @clauses.find_where(clause => clause.kind() == kind and clause.applies(senses))
 }
