@@ -45,3 +45,20 @@ assert sorted(row[1] for row in rows) == sorted(names)
 assert sum(int(row[6]) for row in rows) == 2 * len(margins)
 for row in rows:
     assert "|" + "|".join(row[2:]) + "|" in "|".join(on_page)
+
+# Following a lizard leaves the standings alone, counts every minute twice and replays its closest.
+command += ["--follow", names[0].upper()]
+printed = subprocess.run(command, check=True, capture_output=True, encoding="utf-8").stdout
+standings, *tables, _ = printed.split("\n\n")
+assert standings == table.split("\n\n")[0]
+matches, clauses, replay = [[line.split() for line in each.splitlines()[1:]] for each in tables]
+rivals = [row[1] for row in rows if row[1] != names[0]]
+assert [row[:2] for row in matches] == [[name, side] for name in rivals for side in ["west", "east"]]
+
+*motions, footwork, no_motion, no_footwork, down = [int(row[-3]) for row in clauses]
+minutes = sum(int(row[4]) for row in matches)
+assert sum(motions) + no_motion + down == minutes == footwork + no_footwork + down
+
+closest = min(matches, key=lambda row: (float(row[3][:-1]), -int(row[4])))
+assert len(replay[1:]) == int(closest[4])
+assert f"Following {names[0]} on the " in "".join(ElementTree.parse("sports-page.svg").getroot().itertext())
