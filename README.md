@@ -14,9 +14,11 @@ match, and the halftone dots are the temperatures.
     echo 'Ida: lean if touching; step closer; lift the hottest' >> mine.txt
     tmp/main --no-roster mine.txt -o duel.svg    # just your own, so that they're in the picture
 
-It exits with 1 for a mistake in the entries, 2 for a wrong option, a file that can't be read or a
-page that would overwrite a form, and 3 if the page can't be saved. The same entries always give the
-same page.
+    tmp/main mine.txt --follow Gus        # replays Gus's closest match, and says what each clause did
+
+It exits with 1 for a mistake in the entries, 2 for a wrong option, a lizard or a match that isn't
+there to follow, a file that can't be read or a page that would overwrite a form, and 3 if the page
+can't be saved. The same entries and options always give the same page.
 
 ## The game
 Play starts at ten, with each lizard two steps back from the crest on its own side. Each minute,
@@ -67,6 +69,57 @@ footwork that applies, or else hold.
 | `falls above 0`, `rival falls above 0` | Falls so far in this match |
 | `rival lifts above 2` | Feet that the rival has in the air |
 
+## Following a lizard
+`--follow NAME` puts that lizard's matches in view. `--against NAME` keeps those against one rival,
+and `--side west` or `--side east` those in which the followed lizard has that side. Case and spacing
+don't matter in a name. The whole championship is still played, but the page replays the closest match
+in view, and its photograph shows the clauses that were obeyed in each minute.
+
+Three tables follow the standings:
+1. **The matches in view,** with rivals in standings order. Side, Result and Falls are the followed
+   lizard's, and Betrayed counts the betrayals that it suffered.
+2. **Its clauses,** totalled over those matches. Obeyed counts the minutes in which a clause was
+   obeyed, even if it changed nothing. Overruled counts those in which it applied, but an earlier
+   clause of its kind was obeyed. Falls counts those in which it was obeyed and the lizard fell, so
+   each fall is there twice, for the body and for the feet. `no motion` and `no footwork` are for
+   minutes when none of that kind applied. A lizard obeys its rule in the minute that it falls, and
+   the other two minutes count only as `down`.
+3. **The replayed match,** a minute at a time. Motion and Footwork give the number of the clause that
+   was obeyed, `-` if none applied, or `down`. The rest is as the minute ends.
+
+### Improving a rule
+Ida is meant to lean on her rivals, but she comes eighth of nine, on 10 points.
+
+    echo 'Ida: step closer; lean if touching; lift the hottest' > ida.txt
+    tmp/main ida.txt --follow Ida --against 'Slippery Sid'
+
+       Clause            Obeyed  Overruled  Falls
+    1  step closer          118          0      0
+    2  lean if touching       0        114      0
+
+**A clause that's overruled and never obeyed is too late in the rule.** `step closer` always applies,
+so she never leans. (One that's neither obeyed nor overruled has a condition that's never met.) With
+`lean if touching; step closer; lift the hottest` she has 14 points, but the same command shows a new
+problem.
+
+    Rival         Side  Result  Margin  Minutes  Falls  Betrayed
+    Slippery Sid  west  lost     3.90°       13      3         3
+    Slippery Sid  east  lost     3.35°       12      3         3
+
+       Clause            Obeyed  Overruled  Falls
+    1  lean if touching      12          0      6
+
+**A clause with many falls needs another condition,** and the last table shows which. Sid steps away
+as soon as she leans, and she tries again each time that she gets up.
+
+    Minute  Motion  Footwork  Gap     Toe  State     Rival toe  Rival state
+         3       1         3    0  35.94°  leaning      37.70°  leaned on
+         4       1         3    1  38.82°  toppled      39.28°  standing
+         5    down      down    0  40.92°  toppled      38.43°  standing
+
+With `lean if touching and falls below 1` as her first clause, she's only fooled once. She beats Sid
+from the west, and comes fifth on 16 points. Leave out `--against` to find the next rival to study.
+
 ## What's proved and what's tested
 Proved, for any rules and any field:
 - **Balance.** A stance topples exactly when its weight is outside its support. So a lizard stands
@@ -89,12 +142,17 @@ Proved, for any rules and any field:
   length, falls and betrayals of that match. The standings have each lizard once, add up its results,
   and are ranked by points and then heat difference.
 - **The replay.** Its frames are those of the closest match, or of equally close ones the longest and
-  then the first.
+  then the first. When a lizard is followed, that's among the matches in view.
+- **Following.** The matches in view are just that lizard's, against the rival and on the side that
+  were chosen. Following changes no result or standing.
+- **Clauses.** The clauses found for a minute of a match in view are the first of each kind that
+  applied, and give the move that the lizard made. It's called down in just the second and third
+  minutes of a fall. Obeyed adds up to the minutes in view, for the body and again for the feet.
 - **Incidents.** A step is called a betrayal, and a betrayal fatal, exactly when NOTES.md says, which
   doesn't mean that it changed the result. Each incident that's chosen for a caption happened in its
   minute, and every fall is chosen.
 
-The proofs stop at those frames, results and incidents, before anything is worded or drawn. They're
+The proofs stop at those frames, results, clauses and incidents, before anything is worded or drawn. They're
 about runs that finish: that the program never panics isn't proved, and indexes, arithmetic and a few
 preconditions are checked as it runs. The claims also share a few one-line helpers with the code, such
 as the one that picks a side's lizard from a frame, and those are only tested.
@@ -103,13 +161,18 @@ Only tested:
 - Reading entries, what each word and condition means, and so whether a clause applies, and that each
   sense has the right value.
 - The shape of a shadow, and how fast the sand and the toes heat and cool.
+- Finding a lizard by its name, and matching a clause with its wording.
+- Each clause's own Obeyed, Overruled and Falls, which are compared with a plain count.
+- That the page calls a match the day's closest only if it is.
 - The names and figures in the captions, the report and the tables, and which lesser news is told.
 - The picture. The tests play the saved SVG of five sample matches, and compare every shot with the
   match: the scoreboard, the caption, each lizard's place, feet, support and weight, every dot of
-  sand, and the chart. They look at the end of each shot, and not at the movement within it.
+  sand, and the chart. They look at the end of each shot, and not at the movement within it. In four
+  more, they compare a followed lizard's clauses in every shot with those in the terminal.
 - That a line of type stays in the room that it's given, for a sample of letters from several
   alphabets.
 - Exit codes, that the page arrives whole wherever it's sent, and that it never replaces an entry form.
 
+The tests also keep the FLOP! and DIVE! boxes inside the photograph, and the clauses below its picture.
 Nothing else checks how the page looks, such as where things are placed or whether they can be read.
 It has only been viewed in Chromium.
