@@ -28,7 +28,7 @@ Options is cli.Cli {
   out as "-o --out",
   follow as "--follow NAME",
   against as "--against NAME",
-  side as "--side"
+  side as "--side SIDE"
 }
 
 type Failure { exit_code: u8, message: Text }
