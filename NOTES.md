@@ -1,8 +1,11 @@
 # Notes
 
 ## Open questions about the spec
-- **Is a match "the day's closest" if it only ties for the smallest margin?** We say so just of the
-  match that would be replayed without `--follow`, so the page never gives two matches that title.
+- **Should `stand in the other's shade` know of a step that the rival takes in the same minute?** The
+  ticket goes by "where the rival's shadow lies as that minute ends". But both lizards choose at once,
+  so that would tell a rule its rival's next move, against rule 4. We keep rule 4: the lizard goes by
+  the sun as the minute ends, and by the place where it saw its rival as the minute began. That's just
+  what the ticket says unless the rival steps in that minute, and then the lizard reacts in the next.
 
 ## Rules that must always hold
 1. A lizard topples exactly when its weight falls outside its support. Alone it can lift two feet,
@@ -18,6 +21,9 @@
    really obeyed in that minute of that match.
 9. Every minute in view is counted once for the body and once for the feet. So Obeyed for the motions,
    `no motion` and `down` adds up to the minutes played, and likewise for footwork.
+10. A lizard that obeys `stand in the other's shade` either stays or takes one step closer. It never
+    leans or steps aside.
+11. Writing `lean back` for `lean`, or `only if` for `if`, changes no match.
 
 ## Other rules that a user would notice
 - A fall doesn't lose the match. It costs time on the hot sand, which is often fatal.
@@ -36,10 +42,14 @@
 - A caption says that the shade is gone only when it's gone for the rest of the match.
 - The closest match has the smallest margin. Of equally close matches, the longest is replayed, and
   then the first that was played.
+- Only the match that would be replayed without `--follow` is called the day's closest, even if
+  another ties with it.
 - Lizards that are level on points and heat difference share a rank, or the title. The page names
   those who share the title, or the first three in the standings and how many more.
 - The story says so when one lizard had every fall.
 - From a stance that isn't a diagonal, `swap diagonals` plants the far front and near back feet.
+- The apostrophe in `stand in the other's shade` is `'` or `’`. Clauses are worded as they were
+  entered, so the page and the tables keep that apostrophe, `lean back` and `only if`.
 - `sun` is in whole degrees, rounded down.
 - Of equally hot feet, the first lifted is the far front, then near front, near back and far back.
 - A form's lines may end in any of Unicode's ways, and any of them may begin with a byte-order mark.
