@@ -38,13 +38,14 @@ with `#` are skipped. [src/roster.txt](src/roster.txt) has the house lizards, su
 
     Brutus: step aside if leaned on and heat above 44; lean if touching; step closer; lift the hottest
 
-A clause is an action, and may go on with `if` or `unless` and conditions joined by `and`. Each
-minute the body obeys the first motion that applies, or else stays, and the feet obey the first
-footwork that applies, or else hold.
+A clause is an action, and may go on with `if` or `unless` and conditions joined by `and`. `only if`
+is another way to write `if`, as in `lean back only if leaned on`. Each minute the body obeys the
+first motion that applies, or else stays, and the feet obey the first footwork that applies, or else
+hold.
 
 | Motion | |
 |-|-|
-| `lean` | Throw your weight on the rival, who had better be there |
+| `lean` or `lean back` | Throw your weight on the rival, who had better be there |
 | `step closer`, `step aside` | One step toward the crest, or away, to at most three steps back |
 | `stay` | Stand upright where you are |
 

@@ -1,4 +1,4 @@
-// The owner's examples of following a lizard, each with all that the command prints.
+// The owner's examples, each with all that the command prints.
 
 // `form` is saved as mine.txt.
 pub data Case { arguments: Text, form: Text = "", printed: Text }
@@ -392,6 +392,77 @@ pub const followed: List<Case> = [
          114       1         3    0  44.85°  leaning      43.23°  leaning
          115       1         3    0  43.83°  leaning      43.44°  leaning
          116       1         3    0  45.06°  leaning      43.86°  leaning
+
+      Open sports-page.svg in a browser for the replay.
+
+      """,
+  },
+]
+
+pub const phrases: List<Case> = [
+  Case {
+    arguments: "mine.txt",
+    form: """
+      Fred: lean back only if leaned on; step closer; lift the hottest
+
+      """,
+    printed: """
+         Lizard            P   W  D   L  Pts  Heat diff  Falls  Betrayals
+      1  Brutus           16  10  0   6   20     +5.55°      6          4
+      2  Two-Step Tessa   16  10  0   6   20     +3.62°      0          0
+      3  Hotfoot Harris   16  10  0   6   20     +2.66°      0          0
+      4  Slippery Sid     16   8  0   8   16    +10.57°      0         14
+      5  Old Grudge       16   8  0   8   16     +8.28°      3          0
+      6  Fair Play Freda  16   8  0   8   16     +0.77°      1          0
+      6  Fred             16   8  0   8   16     +0.77°      1          0
+      8  Trusting Tom     16   7  0   9   14     +0.17°      7          0
+      9  Parasol Pete     16   3  0  13    6    -32.39°      0          0
+
+      Open sports-page.svg in a browser for the replay.
+
+      """,
+  },
+  Case {
+    arguments: "mine.txt --follow Ida --against 'Slippery Sid' --side east",
+    form: """
+      Ida: step closer only if gap above 0; Lean Back; lift the hottest only if held above 0
+
+      """,
+    printed: """
+         Lizard            P   W  D   L  Pts  Heat diff  Falls  Betrayals
+      1  Brutus           16  11  0   5   22     +5.87°      6          4
+      2  Two-Step Tessa   16  10  0   6   20     +3.62°      0          0
+      3  Hotfoot Harris   16  10  0   6   20     +2.66°      0          0
+      4  Slippery Sid     16   9  0   7   18    +19.56°      0         19
+      5  Old Grudge       16   8  0   8   16     +8.24°      3          0
+      6  Fair Play Freda  16   8  0   8   16     +1.28°      1          0
+      7  Trusting Tom     16   7  0   9   14     +0.13°      7          0
+      8  Ida              16   7  0   9   14     -1.87°      6          0
+      9  Parasol Pete     16   2  0  14    4    -39.49°      0          0
+
+      Rival         Side  Result  Margin  Minutes  Falls  Betrayed
+      Slippery Sid  east  lost     5.70°       10      2         2
+
+         Clause                                 Obeyed  Overruled  Falls
+      1  step closer only if gap above 0             2          0      0
+      2  lean back                                   4          2      2
+      3  lift the hottest only if held above 0       5          0      2
+         no motion                                   0          0      0
+         no footwork                                 1          0      0
+         down                                        4          0      0
+
+      Replay: Ida on the east side, against Slippery Sid
+      Minute  Motion  Footwork  Gap     Toe  State     Rival toe  Rival state
+           1       1         -    2  33.01°  standing     32.91°  standing
+           2       1         3    0  35.50°  standing     35.34°  standing
+           3       2         3    0  35.77°  leaning      37.70°  leaned on
+           4       2         3    1  38.53°  toppled      39.28°  standing
+           5    down      down    0  40.54°  toppled      38.43°  standing
+           6    down      down    0  42.12°  toppled      38.10°  standing
+           7       2         3    0  42.52°  leaning      39.58°  leaned on
+           8       2         3    1  43.72°  toppled      40.87°  standing
+           9    down      down    0  44.65°  toppled      39.88°  standing
+          10    down      down    0  45.38°  toppled      39.68°  standing
 
       Open sports-page.svg in a browser for the replay.
 

@@ -80,6 +80,7 @@ fn parse_action(text: Str) -> Action {
 
   if text.strip_prefix("lift ") is some(feet) { return :footwork(parse_lift(feet)) }
   match text {
+    "lean back" => :motion(:lean)
     "swap diagonals" => :footwork(:swap_diagonals)
     "plant all" => :footwork(:stand_on(balance.all_planted))
     "hold" => :footwork(:hold)
@@ -94,7 +95,8 @@ fn parse_action(text: Str) -> Action {
 
 fn parse_clause(text: Str) -> Clause {
   for keyword in ["if", "unless"] {
-    (action, some(conditions)) = text.cut_text(" {keyword} ") else continue
+    (before, some(conditions)) = text.cut_text(" {keyword} ") else continue
+    action = if keyword == "if" { before.trim_suffix(" only") } else { before }
     return Clause {
       action: parse_action(action),
       conditions: conditions.split_text(" and ").map(condition => parse_condition(condition)),

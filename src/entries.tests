@@ -113,6 +113,48 @@ test "each word means what README.md says" {
   }
 }
 
+test "`lean back` is `lean`, with or without conditions" {
+  conditions = each("", " if leaned on", " unless shaded and gap above 0")
+  expect parse_clause("lean back{conditions}") == parse_clause("lean{conditions}")
+}
+
+const footwork_words: List<Text> = [
+  "swap diagonals",
+  "lift the hottest",
+  "lift the hottest 2",
+  "lift near front and far back",
+  "plant all",
+  "hold",
+]
+
+test "`only if` is `if` after any action, and `only unless` is refused" {
+  actions = Motion.all.map(motion => Text(motion.words)) + ["lean back"] + footwork_words
+  action = actions[each(0..actions.size)]
+  conditions = each("leaned on", "not shaded and heat above 41.5")
+  expect parse_clause("{action} only if {conditions}") == parse_clause("{action} if {conditions}")
+  expect complaint("A: {action} only unless {conditions}").starts_with("1: ")
+}
+
+test "`only` and `back` mean nothing anywhere else" {
+  (clause, words) = each(
+    ("lean only unless shaded", "'lean only'"),
+    ("lean only", "'lean only'"),
+    ("lean only if", "'lean only if'"),
+    ("only if shaded", "'only'"),
+    ("lean only only if shaded", "'lean only'"),
+    ("leanonly if shaded", "'leanonly'"),
+    ("lean if shaded only if touching", "sense 'shaded only if touching'"),
+    ("lean back back", "'lean back back'"),
+    ("stay back", "'stay back'"),
+  )
+  expect complaint("A: {clause}").starts_with("1: a lizard can't {words}.")
+}
+
+test "the brief's phrases keep their wording" {
+  expect parse("A: Lean  Back ONLY\tif leaned on;hold")[0].clause_wordings()
+    == ["lean back only if leaned on", "hold"]
+}
+
 test "a rule can't ask about the rival's toes" {
   expect complaint("A: lean if rival heat above 40")
     .starts_with("1: a lizard can't sense 'rival heat above 40'. Try touching, ")

@@ -140,6 +140,22 @@ test "a followed lizard's tables are laid out as in the owner's examples" with s
   })
 }
 
+test "the brief's own phrases play as in the owner's examples" with scenarios {
+  example = cases.phrases[each(0..cases.phrases.size)]
+  with_tool(() => {
+    write_file("mine.txt", example.form)
+    expect run_command(example.arguments) == CommandResult { exit_code: 0, stdout: example.printed }
+  })
+}
+
+test "`only unless` is refused, with its line" with scenarios {
+  with_tool(() => {
+    write_file("mine.txt", "Gus: lean only unless shaded; swap diagonals\n")
+    refused = run_command("mine.txt")
+    expect refused.exit_code == 1 and refused.stdout == "" and refused.stderr.contains("mine.txt:1")
+  })
+}
+
 test "a view with no match in it is refused, and nothing is saved" with scenarios {
   (arguments, complaint) = each(
     ("--follow Gus", "no lizard named \"Gus\" is in the field"),
