@@ -48,6 +48,14 @@ hold.
 | `lean` or `lean back` | Throw your weight on the rival, who had better be there |
 | `step closer`, `step aside` | One step toward the crest, or away, to at most three steps back |
 | `stay` | Stand upright where you are |
+| `stand in the other's shade` | Stand upright, and take a step closer if that's where the shade is |
+
+A lizard that obeys `stand in the other's shade`, with either a straight or a curly apostrophe, goes
+by where the shadow will lie as the minute ends, so it keeps up as the shadow shrinks. It stays if it
+would be `shaded` where it stands, and otherwise takes one step closer if it would be at some place
+nearer the crest. With no shade to be had, as on the east side or late in the morning, it stays, and
+the clause still counts as obeyed. It can't know its rival's next move, so it counts on the rival
+staying put, and answers a step in the minute after.
 
 | Footwork | |
 |-|-|

@@ -1,6 +1,6 @@
 // One match, a minute at a time. Both lizards choose at once, from how the last minute left them.
 import ./balance { Foot, Planted, Posture, Stance }
-import ./rule { Move, Rule, Senses }
+import ./rule { Move, Rule, Senses, Shade }
 import ./sand { Figure, Minute, SandHeat, Side, StepsBack }
 import ./toes { Load, ToeHeat }
 
@@ -59,9 +59,28 @@ pub fn Frame.state(self, side: Side) -> Text {
   if @lizard(side.other()).is_leaning() { "leaned on" } else { "standing" }
 }
 
+// Whether the rival, from where it is now, would shade a lizard at this place and time.
+fn Frame.would_shade(self, side: Side, steps_back: StepsBack, minute: Minute) -> Bool {
+  near_foot = spot(@lizard(side).side, steps_back, :near_front)
+  @lizard(side.other()).figure().shades(near_foot, minute)
+}
+
 pub fn Frame.is_in_rivals_shade(self, side: Side) -> Bool {
-  near_foot = @lizard(side).figure().on_dune(Foot.near_front.point())
-  @lizard(side.other()).figure().shades(near_foot, @minute)
+  @would_shade(side, @lizard(side).steps_back, @minute)
+}
+
+// A lizard can tell where the sun will be in a minute, but not whether its rival will have moved.
+fn Frame.coming_shade(self, side: Side) -> Shade {
+  // No minute follows noon.
+  if @minute == sand.noon { return :nowhere }
+
+  place = @lizard(side).steps_back
+  if @would_shade(side, place, @minute + 1) { return :here }
+  for nearer in 0..place {
+    if @would_shade(side, nearer, @minute + 1) { return :nearer }
+  }
+
+  :nowhere
 }
 
 pub fn Frame.senses(self, side: Side) -> Senses {
@@ -74,6 +93,7 @@ pub fn Frame.senses(self, side: Side) -> Senses {
     is_leaning: own.is_leaning(),
     is_leaned_on: rival.is_leaning(),
     is_shaded: @is_in_rivals_shade(side),
+    coming_shade: @coming_shade(side),
     gap: @gap(),
     sun_degrees: sand.sun_degrees(@minute),
     falls: own.falls,

@@ -67,6 +67,7 @@ test "what each side senses as a leaner is dropped" {
     is_leaning: false,
     is_leaned_on: false,
     is_shaded: false,
+    coming_shade: :nowhere,
     gap: 1,
     sun_degrees: 61,
     falls: 0,
@@ -138,4 +139,68 @@ test "each lizard does what its own rule chose, before it could know its rival's
       expect (lizard.stance.posture != :upright) == (move.motion == :lean)
     }
   }
+}
+
+const shady = "stand in the other's shade; swap diagonals"
+
+// Returns the minutes in which the lizard on this side changed its place.
+fn steps_in(frames: [Frame], side: Side) -> List<Int> {
+  frames[1..]
+    .filter(
+      frame => frame.lizard(side).steps_back != frames[frame.minute - 1].lizard(side).steps_back
+    )
+    .map(frame => frame.minute)
+}
+
+test "a lizard in the other's shade keeps up with it, where one that waits to lose it is late" {
+  at_crest = "step closer; swap diagonals"
+
+  // Both let the rival get to the crest first.
+  frames = play_out("stay unless sun above 60; {shady}", at_crest)
+  expect steps_in(frames, :west) == [19, 45]
+  expect frames[2..].all(frame => frame.is_in_rivals_shade(:west))
+
+  late = play_out("step closer if sun above 60 and not shaded; swap diagonals", at_crest)
+  expect steps_in(late, :west) == [20, 46]
+}
+
+test "with no shade to be had, a lizard doesn't go looking for it" {
+  expect steps_in(play_out(each(dancer, leaner, shady), shady), :east) == []
+  expect steps_in(play_out(shady, "step aside; swap diagonals"), :west) == [1]
+  expect steps_in(play_out("stay unless sun above 64; {shady}", dancer), :west) == []
+}
+
+test "a lizard after shade can't know of a step that its rival is about to take" {
+  // In minute 45 only the crest is shaded, and not even that if the rival steps aside just then.
+  (motion, is_shaded) = each(("stay", true), ("step aside", false))
+  frames = play_out(shady, "{motion} if sun above 70; step closer; swap diagonals")
+  expect frames[44..46].map(frame => frame.west.steps_back) == [1, 0]
+  expect frames[45].is_in_rivals_shade(:west) == is_shaded
+}
+
+// Walks a lizard to each place in turn, a minute later, and asks whether it's `shaded` there.
+fn shaded_places(frame: Frame, side: Side) -> List<Int> {
+  List.filled_by(4, place => place).filter(place => {
+    var later = Frame { ..frame, minute: frame.minute + 1 }
+    if side is :west { later.west.steps_back = place } else { later.east.steps_back = place }
+    later.senses(side).is_shaded
+  })
+}
+
+test "the coming shade is where a lizard would be `shaded`, at every time and from every place" {
+  side = each(Side.all)
+  west = Lizard { side: :west, steps_back: each(0..4) }
+  east = Lizard { side: :east, steps_back: each(0..4) }
+  for minute in 0..sand.noon {
+    frame = Frame { minute, west, east }
+    own = frame.lizard(side).steps_back
+    places = shaded_places(frame, side)
+    coming = frame.senses(side).coming_shade
+    expect (minute, coming is :here) == (minute, places.has(own))
+    expect (minute, coming is :nearer)
+      == (minute, not places.has(own) and places.any(at => at < own))
+    if side is :east or minute >= 72 { expect coming == :nowhere }
+  }
+
+  expect Frame { minute: sand.noon, west, east }.senses(side).coming_shade == :nowhere
 }

@@ -74,7 +74,8 @@ fn parse_lift(feet: Str) -> Footwork {
 }
 
 fn parse_action(text: Str) -> Action {
-  if Motion.all.first_where(motion => motion.words == text) is some(motion) {
+  straightened = text.replace("’", "'")
+  if Motion.all.first_where(motion => motion.words == straightened) is some(motion) {
     return :motion(motion)
   }
 

@@ -113,6 +113,19 @@ test "each word means what README.md says" {
   }
 }
 
+test "the other's shade has a straight or a curly apostrophe, and keeps it" {
+  words = each("stand in the other's shade", "stand in the other’s shade")
+  entrant = parse("A: {words}")[0]
+  expect entrant.rule.clauses == [Clause { action: :motion(:stand_in_shade) }]
+  expect entrant.wording == words
+}
+
+test "an unknown action is quoted as it was entered, with a list of those that are known" {
+  words = each("stand in the others shade", "stand in the rival’s shade")
+  expect complaint("A: {words}")
+    == "1: a lizard can't '{words}'. Try lean, step closer, step aside, stay, stand in the other's shade, swap diagonals, lift the hottest, plant all or hold"
+}
+
 test "`lean back` is `lean`, with or without conditions" {
   conditions = each("", " if leaned on", " unless shaded and gap above 0")
   expect parse_clause("lean back{conditions}") == parse_clause("lean{conditions}")

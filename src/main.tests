@@ -156,6 +156,15 @@ test "`only unless` is refused, with its line" with scenarios {
   })
 }
 
+test "the complaint about an unknown action offers the other's shade" with scenarios {
+  with_tool(() => {
+    write_file("mine.txt", "Gus: find some shade; swap diagonals\n")
+    refused = run_command("mine.txt")
+    expect refused.exit_code == 1 and refused.stdout == ""
+    expect refused.stderr.contains("stand in the other's shade")
+  })
+}
+
 test "a view with no match in it is refused, and nothing is saved" with scenarios {
   (arguments, complaint) = each(
     ("--follow Gus", "no lizard named \"Gus\" is in the field"),

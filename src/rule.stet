@@ -2,6 +2,9 @@
 import ./balance { Foot, Planted }
 import ./toes { ToeHeat }
 
+// Where a lizard could be shaded: where it stands, or else nearer the crest, or neither.
+pub type Shade = here | nearer | nowhere
+
 // What a lizard feels and sees as a minute begins, and the falls that it remembers.
 pub data Senses {
   toes: [ToeHeat; 4],
@@ -10,6 +13,8 @@ pub data Senses {
   is_leaning: Bool,
   is_leaned_on: Bool,
   is_shaded: Bool,
+  // This is for the end of the minute, if the rival stays where it is.
+  coming_shade: Shade,
   gap: Int,
   sun_degrees: Int,
   falls: Int,
@@ -44,7 +49,11 @@ pub table Motion | words: Str {
   step_closer    | "step closer"
   step_aside     | "step aside"
   stay           | "stay"
+  stand_in_shade | "stand in the other's shade"
 }
+
+// What a motion comes to in a given minute.
+pub type Movement = lean | step_closer | step_aside | stay
 
 pub type FootCount = Int where 1 <= it <= 4
 
@@ -58,7 +67,7 @@ pub type Kind = motion | footwork
 pub data Clause { action: Action, conditions: List<Condition> = [], is_unless: Bool = false }
 
 pub data Rule { clauses: List<Clause> }
-pub data Move { motion: Motion, planted: Planted }
+pub data Move { motion: Movement, planted: Planted }
 
 fn Senses.flag(self, flag: Flag) -> Bool {
   match flag {
@@ -98,6 +107,15 @@ pub fn Clause.kind(self) -> Kind {
 
 pub fn Clause.applies(self, senses: Senses) -> Bool {
   @conditions.all(condition => condition.holds(senses)) != @is_unless
+}
+
+table Motion.movement(self, coming_shade: Shade) -> Movement {
+  :lean           | _       => :lean
+  :step_closer    | _       => :step_closer
+  :step_aside     | _       => :step_aside
+  :stay           | _       => :stay
+  :stand_in_shade | :nearer => :step_closer
+  :stand_in_shade | _       => :stay
 }
 
 const first_diagonal: Planted = [true, false, true, false]
@@ -140,7 +158,7 @@ spec fn lifts_first_hottest(planted: Planted, heats: [ToeHeat; 4]) -> Bool {
   heats.find(toes.hottest(heats)) is some(foot) and not planted[foot]
 }
 
-fn Footwork.planted(self, motion: Motion, senses: Senses) -> Planted {
+fn Footwork.planted(self, motion: Movement, senses: Senses) -> Planted {
   claim match self {
     :swap_diagonals => is_diagonal(result) and result != senses.planted
     :lift_hottest(some(count)) => lifts_hottest(result, senses.toes, count)
@@ -181,7 +199,7 @@ spec fn first_footwork(clauses: [Clause], senses: Senses) -> Footwork {
 
 // The body obeys the first motion that applies, and the feet obey the first footwork that does.
 pub fn Rule.decide(self, senses: Senses) -> Move uses nothing {
-  claim result.motion == first_motion(@clauses, senses)
+  claim result.motion == first_motion(@clauses, senses).movement(senses.coming_shade)
   claim result.planted == first_footwork(@clauses, senses).planted(result.motion, senses)
 
   var motion = Motion.stay, footwork = Footwork.hold
@@ -197,7 +215,8 @@ pub fn Rule.decide(self, senses: Senses) -> Move uses nothing {
     }
   }
 
-  Move { motion, planted: footwork.planted(motion, senses) }
+  movement = motion.movement(senses.coming_shade)
+  Move { motion: movement, planted: footwork.planted(movement, senses) }
 }
 
 // Whether the first clause of this kind to apply is at this position, or else there's none.
@@ -220,7 +239,7 @@ pub spec fn is_obeyed(
     else return if kind is :motion { move.motion is :stay } else { move.planted == senses.planted }
 
   index < clauses.size and match clauses[index].action {
-    :motion(motion) => kind is :motion and move.motion == motion
+    :motion(motion) => kind is :motion and move.motion == motion.movement(senses.coming_shade)
     :footwork(footwork) =>
       kind is :footwork and move.planted == footwork.planted(move.motion, senses)
   }

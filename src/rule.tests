@@ -5,6 +5,7 @@ const calm = Senses {
   is_leaning: false,
   is_leaned_on: false,
   is_shaded: false,
+  coming_shade: :nowhere,
   gap: 2,
   sun_degrees: 70,
   falls: 1,
@@ -54,6 +55,21 @@ test "the first motion and the first footwork that apply are the ones obeyed" {
   expect rule.decide(calm) == Move { motion: :step_closer, planted: first_diagonal }
   expect rule.decide(Senses { ..calm, is_shaded: true })
     == Move { motion: :lean, planted: balance.all_planted }
+}
+
+test "standing in the shade steps only toward shade, and always takes its turn" (
+  any_senses: Senses,
+) {
+  (coming_shade, motion) = each(
+    (Shade.here, Movement.stay),
+    (Shade.nearer, Movement.step_closer),
+    (Shade.nowhere, Movement.stay),
+  )
+  senses = Senses { ..any_senses, coming_shade }
+  rule = always([:motion(:stand_in_shade), :motion(:lean), :footwork(:lift_hottest(none))])
+  expect rule.decide(senses).motion == motion
+  expect balance.lifted_count(rule.decide(senses).planted) == 2
+  expect rule.first_to_apply(:motion, senses) == 0
 }
 
 test "each measure reads its own sense, and above and below are strict" {
