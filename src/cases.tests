@@ -401,6 +401,260 @@ pub const followed: List<Case> = [
 
 pub const phrases: List<Case> = [
   Case {
+    arguments: "mine.txt --no-roster --follow Shady --side west",
+    form: """
+      Shady: stand in the other's shade; step aside; lift the hottest
+      Statue: hold
+
+      """,
+    printed: """
+         Lizard  P  W  D  L  Pts  Heat diff  Falls  Betrayals
+      1  Shady   2  2  0  0    4    +11.55°      0          0
+      2  Statue  2  0  0  2    0    -11.55°      0          0
+
+      Rival   Side  Result  Margin  Minutes  Falls  Betrayed
+      Statue  west  won      6.07°       12      0         0
+
+         Clause                      Obeyed  Overruled  Falls
+      1  stand in the other's shade      12          0      0
+      2  step aside                       0         12      0
+      3  lift the hottest                12          0      0
+         no motion                        0          0      0
+         no footwork                      0          0      0
+         down                             0          0      0
+
+      Replay: Shady on the west side, against Statue
+      Minute  Motion  Footwork  Gap     Toe  State     Rival toe  Rival state
+           1       1         3    3  32.94°  standing     32.98°  standing
+           2       1         3    2  32.89°  standing     35.31°  standing
+           3       1         3    2  35.12°  standing     37.20°  standing
+           4       1         3    2  34.94°  standing     38.77°  standing
+           5       1         3    2  36.65°  standing     40.09°  standing
+           6       1         3    2  36.46°  standing     41.21°  standing
+           7       1         3    2  37.78°  standing     42.17°  standing
+           8       1         3    2  37.61°  standing     42.99°  standing
+           9       1         3    2  38.64°  standing     43.69°  standing
+          10       1         3    2  38.50°  standing     44.30°  standing
+          11       1         3    2  39.30°  standing     44.82°  standing
+          12       1         3    2  39.20°  standing     45.27°  standing
+
+      Open sports-page.svg in a browser for the replay.
+
+      """,
+  },
+  Case {
+    arguments: "mine.txt --no-roster --follow Shady --side east",
+    form: """
+      Shady: stand in the other's shade; step aside; lift the hottest
+      Statue: hold
+
+      """,
+    printed: """
+         Lizard  P  W  D  L  Pts  Heat diff  Falls  Betrayals
+      1  Shady   2  2  0  0    4    +11.55°      0          0
+      2  Statue  2  0  0  2    0    -11.55°      0          0
+
+      Rival   Side  Result  Margin  Minutes  Falls  Betrayed
+      Statue  east  won      5.48°       12      0         0
+
+         Clause                      Obeyed  Overruled  Falls
+      1  stand in the other's shade      12          0      0
+      2  step aside                       0         12      0
+      3  lift the hottest                12          0      0
+         no motion                        0          0      0
+         no footwork                      0          0      0
+         down                             0          0      0
+
+      Replay: Shady on the east side, against Statue
+      Minute  Motion  Footwork  Gap     Toe  State     Rival toe  Rival state
+           1       1         3    4  32.98°  standing     32.93°  standing
+           2       1         3    4  32.98°  standing     35.25°  standing
+           3       1         3    4  35.06°  standing     37.13°  standing
+           4       1         3    4  35.12°  standing     38.70°  standing
+           5       1         3    4  36.62°  standing     40.02°  standing
+           6       1         3    4  36.73°  standing     41.14°  standing
+           7       1         3    4  37.84°  standing     42.09°  standing
+           8       1         3    4  37.97°  standing     42.91°  standing
+           9       1         3    4  38.79°  standing     43.61°  standing
+          10       1         3    4  38.94°  standing     44.22°  standing
+          11       1         3    4  39.55°  standing     44.74°  standing
+          12       1         3    4  39.71°  standing     45.19°  standing
+
+      Open sports-page.svg in a browser for the replay.
+
+      """,
+  },
+  Case {
+    arguments: "mine.txt --no-roster --follow Shady --side west",
+    form: """
+      Shady: stand in the other's shade if sun above 60; swap diagonals
+      Crest: step closer; swap diagonals
+
+      """,
+    printed: """
+         Lizard  P  W  D  L  Pts  Heat diff  Falls  Betrayals
+      1  Shady   2  1  0  1    2     +0.91°      0          0
+      2  Crest   2  1  0  1    2     -0.91°      0          0
+
+      Rival  Side  Result  Margin  Minutes  Falls  Betrayed
+      Crest  west  won      1.79°       64      0         0
+
+         Clause                                      Obeyed  Overruled  Falls
+      1  stand in the other's shade if sun above 60      60          0      0
+      2  swap diagonals                                  64          0      0
+         no motion                                        4          0      0
+         no footwork                                      0          0      0
+         down                                             0          0      0
+
+      Replay: Shady on the west side, against Crest
+      Minute  Motion  Footwork  Gap     Toe  State     Rival toe  Rival state
+           1       -         2    3  32.90°  standing     33.01°  standing
+           2       -         2    2  32.90°  standing     32.98°  standing
+           3       -         2    2  34.95°  standing     35.32°  standing
+           4       -         2    2  34.96°  standing     35.13°  standing
+           5       1         2    2  36.46°  standing     36.96°  standing
+           6       1         2    2  36.48°  standing     36.75°  standing
+           7       1         2    2  37.61°  standing     38.18°  standing
+           8       1         2    2  37.65°  standing     38.00°  standing
+           9       1         2    2  38.49°  standing     39.12°  standing
+          10       1         2    2  38.55°  standing     38.98°  standing
+          11       1         2    2  39.18°  standing     39.87°  standing
+          12       1         2    2  39.26°  standing     39.76°  standing
+          13       1         2    2  39.73°  standing     40.46°  standing
+          14       1         2    2  39.81°  standing     40.39°  standing
+          15       1         2    2  40.17°  standing     40.94°  standing
+          16       1         2    2  40.25°  standing     40.90°  standing
+          17       1         2    2  40.52°  standing     41.34°  standing
+          18       1         2    2  40.61°  standing     41.32°  standing
+          19       1         2    1  41.30°  standing     41.67°  standing
+          20       1         2    1  41.20°  standing     41.68°  standing
+          21       1         2    1  41.66°  standing     41.95°  standing
+          22       1         2    1  41.51°  standing     41.97°  standing
+          23       1         2    1  41.84°  standing     42.20°  standing
+          24       1         2    1  41.69°  standing     42.23°  standing
+          25       1         2    1  41.94°  standing     42.42°  standing
+          26       1         2    1  41.81°  standing     42.45°  standing
+          27       1         2    1  42.01°  standing     42.62°  standing
+          28       1         2    1  41.91°  standing     42.65°  standing
+          29       1         2    1  42.06°  standing     42.80°  standing
+          30       1         2    1  42.00°  standing     42.84°  standing
+          31       1         2    1  42.12°  standing     42.96°  standing
+          32       1         2    1  42.08°  standing     43.01°  standing
+          33       1         2    1  42.17°  standing     43.11°  standing
+          34       1         2    1  42.16°  standing     43.16°  standing
+          35       1         2    1  42.23°  standing     43.25°  standing
+          36       1         2    1  42.24°  standing     43.31°  standing
+          37       1         2    1  42.29°  standing     43.39°  standing
+          38       1         2    1  42.31°  standing     43.45°  standing
+          39       1         2    1  42.35°  standing     43.52°  standing
+          40       1         2    1  42.39°  standing     43.58°  standing
+          41       1         2    1  42.41°  standing     43.65°  standing
+          42       1         2    1  42.46°  standing     43.71°  standing
+          43       1         2    1  42.48°  standing     43.77°  standing
+          44       1         2    1  42.53°  standing     43.84°  standing
+          45       1         2    0  43.34°  standing     43.89°  standing
+          46       1         2    0  43.13°  standing     43.96°  standing
+          47       1         2    0  43.55°  standing     44.01°  standing
+          48       1         2    0  43.38°  standing     44.08°  standing
+          49       1         2    0  43.53°  standing     44.13°  standing
+          50       1         2    0  43.40°  standing     44.20°  standing
+          51       1         2    0  43.44°  standing     44.25°  standing
+          52       1         2    0  43.35°  standing     44.31°  standing
+          53       1         2    0  43.35°  standing     44.37°  standing
+          54       1         2    0  43.28°  standing     44.42°  standing
+          55       1         2    0  43.28°  standing     44.49°  standing
+          56       1         2    0  43.23°  standing     44.54°  standing
+          57       1         2    0  43.23°  standing     44.61°  standing
+          58       1         2    0  43.20°  standing     44.66°  standing
+          59       1         2    0  43.20°  standing     44.73°  standing
+          60       1         2    0  43.19°  standing     44.78°  standing
+          61       1         2    0  43.20°  standing     44.85°  standing
+          62       1         2    0  43.20°  standing     44.89°  standing
+          63       1         2    0  43.21°  standing     44.97°  standing
+          64       1         2    0  43.22°  standing     45.01°  standing
+
+      Open sports-page.svg in a browser for the replay.
+
+      """,
+  },
+  Case {
+    arguments: "mine.txt --no-roster --follow Tardy --side west",
+    form: """
+      Tardy: Stand in the  Other’s Shade only if sun above 64; swap diagonals
+      Post: swap diagonals if held above 2
+
+      """,
+    printed: """
+         Lizard  P  W  D  L  Pts  Heat diff  Falls  Betrayals
+      1  Tardy   2  2  0  0    4     +2.15°      0          0
+      2  Post    2  0  0  2    0     -2.15°      0          0
+
+      Rival  Side  Result  Margin  Minutes  Falls  Betrayed
+      Post   west  won      1.29°       48      0         0
+
+         Clause                                           Obeyed  Overruled  Falls
+      1  stand in the other’s shade only if sun above 64      28          0      0
+      2  swap diagonals                                       48          0      0
+         no motion                                            20          0      0
+         no footwork                                           0          0      0
+         down                                                  0          0      0
+
+      Replay: Tardy on the west side, against Post
+      Minute  Motion  Footwork  Gap     Toe  State     Rival toe  Rival state
+           1       -         2    4  32.90°  standing     32.98°  standing
+           2       -         2    4  32.94°  standing     35.31°  standing
+           3       -         2    4  35.01°  standing     37.20°  standing
+           4       -         2    4  35.07°  standing     38.77°  standing
+           5       -         2    4  36.59°  standing     40.09°  standing
+           6       -         2    4  36.66°  standing     41.21°  standing
+           7       -         2    4  37.81°  standing     40.19°  standing
+           8       -         2    4  37.89°  standing     39.26°  standing
+           9       -         2    4  38.77°  standing     40.26°  standing
+          10       -         2    4  38.86°  standing     40.00°  standing
+          11       -         2    4  39.53°  standing     41.26°  standing
+          12       -         2    4  39.62°  standing     42.29°  standing
+          13       -         2    4  40.13°  standing     41.17°  standing
+          14       -         2    4  40.23°  standing     40.75°  standing
+          15       -         2    4  40.62°  standing     41.86°  standing
+          16       -         2    4  40.73°  standing     40.79°  standing
+          17       -         2    4  41.02°  standing     42.01°  standing
+          18       -         2    4  41.14°  standing     42.99°  standing
+          19       -         2    4  41.35°  standing     41.80°  standing
+          20       -         2    4  41.48°  standing     41.75°  standing
+          21       1         2    4  41.63°  standing     42.76°  standing
+          22       1         2    4  41.76°  standing     41.60°  standing
+          23       1         2    4  41.87°  standing     42.53°  standing
+          24       1         2    4  42.01°  standing     43.50°  standing
+          25       1         2    4  42.08°  standing     42.27°  standing
+          26       1         2    4  42.22°  standing     42.39°  standing
+          27       1         2    4  42.27°  standing     43.36°  standing
+          28       1         2    4  42.40°  standing     42.14°  standing
+          29       1         2    4  42.43°  standing     42.96°  standing
+          30       1         2    4  42.57°  standing     43.92°  standing
+          31       1         2    4  42.58°  standing     42.65°  standing
+          32       1         2    4  42.72°  standing     42.83°  standing
+          33       1         2    4  42.72°  standing     43.79°  standing
+          34       1         2    4  42.87°  standing     42.53°  standing
+          35       1         2    4  42.85°  standing     43.33°  standing
+          36       1         2    4  43.01°  standing     44.30°  standing
+          37       1         2    4  42.97°  standing     43.00°  standing
+          38       1         2    4  43.14°  standing     43.21°  standing
+          39       1         2    4  43.09°  standing     44.17°  standing
+          40       1         2    4  43.26°  standing     42.88°  standing
+          41       1         2    4  43.20°  standing     43.68°  standing
+          42       1         2    4  43.38°  standing     44.65°  standing
+          43       1         2    4  43.31°  standing     43.31°  standing
+          44       1         2    4  43.49°  standing     43.55°  standing
+          45       1         2    4  43.42°  standing     44.51°  standing
+          46       1         2    4  43.60°  standing     43.19°  standing
+          47       1         2    4  43.53°  standing     44.02°  standing
+          48       1         2    4  43.71°  standing     45.00°  standing
+
+      Open sports-page.svg in a browser for the replay.
+
+      """,
+  },
+  Case {
     arguments: "mine.txt",
     form: """
       Fred: lean back only if leaned on; step closer; lift the hottest

@@ -283,6 +283,17 @@ test "in each shot, the band under the picture words the clauses that the termin
   }
 }
 
+test "the band words the brief's phrases as they were entered" {
+  clause = each(
+    "stand in the other's shade",
+    "stand in the other’s shade only if gap above 0",
+    "lean back only if not leaned on",
+  )
+  played = samples.following(samples.duel(clause.upper_ascii(), "hold"), View { entrant: 0 })
+  shown = Viewer(page.render(played))
+  expect band_lines(shown.seen_at(shown.shots()[1])).any(line => line.words() == clause)
+}
+
 test "a long clause is wrapped, and not squeezed" {
   shown = Viewer(page.render(followed_duel(View { entrant: 0 })))
   lines = band_lines(shown.seen_at(shown.shots()[3])).filter(line => line.get("font-size") == "18")
