@@ -142,6 +142,11 @@ Proved, for any rules and any field:
   feet, falls, and whether it's leaning or down. The rival's toes and next move make no difference.
 - **Rules.** A lizard obeys the first motion and the first footwork that apply. Each footwork lifts
   the feet that it should, with ties as NOTES.md gives them.
+- **Standing in the shade.** A lizard that obeys it stands upright, and stays or takes one step closer.
+  It steps just when it would be shaded nearer the crest but not where it stands, going by the sun as
+  the minute ends and the rival's place as it began. It never steps on the east side. If it begins the
+  minute shaded, it ends it shaded, unless its rival steps aside or there's no shade left to stand in.
+  A rule without this motion chooses the same wherever the shade will be.
 - **Heat.** In every minute, each planted foot gets hotter, by the sand under it and its load, and
   each lifted foot gets cooler unless it's already as cool as the breeze. That sand is the same as is
   worked out for the photograph. A foot always leaves the sand cooler than it would be in the open.
@@ -168,7 +173,8 @@ as the one that picks a side's lizard from a frame, and those are only tested.
 
 Only tested:
 - Reading entries, what each word and condition means, and so whether a clause applies, and that each
-  sense has the right value.
+  sense has the right value. That takes in `lean back` and `only if`, which are read as the very same
+  clauses as `lean` and `if`.
 - The shape of a shadow, and how fast the sand and the toes heat and cool.
 - Finding a lizard by its name, and matching a clause with its wording.
 - Each clause's own Obeyed, Overruled and Falls, which are compared with a plain count.

@@ -550,6 +550,47 @@ pub proof fn betrayal_is_a_choice(before: Frame, west: Move, east: Move, after: 
     == (before.west.is_leaning() and west.motion is :lean and east.motion is :step_aside)
 }
 
+// Whether a lizard would be `shaded` in this frame if it were at this place.
+spec fn is_shaded_at(frame: Frame, side: Side, steps_back: StepsBack) -> Bool {
+  moved = Lizard { ..frame.lizard(side), steps_back }
+  there = if side is :west {
+    Frame { ..frame, west: moved }
+  } else {
+    Frame { ..frame, east: moved }
+  }
+
+  there.is_in_rivals_shade(side)
+}
+
+// What comes of obeying `stand in the other's shade`, in any minute that `play` can give.
+pub proof fn standing_in_the_shade(before: Frame, own: Rule, side: Side, after: Frame) {
+  require before.west.side is :west and before.east.side is :east
+  require after.west.side is :west and after.east.side is :east
+  require after.minute == before.minute + 1 and not before.lizard(side).stays_down()
+  require is_true_to_move(before.lizard(side), own.decide(before.senses(side)), after.lizard(side))
+  require own.first_to_apply(:motion, before.senses(side)) is some(at)
+    and own.clauses[at].action is :motion(:stand_in_shade)
+
+  spec from = before.lizard(side).steps_back
+  spec to = after.lizard(side).steps_back
+  claim after.lizard(side).stance.posture is :upright and (to == from or to == from - 1)
+
+  // It goes by the sun as the minute ends, and by where it last saw its rival.
+  spec foreseen = Frame { ..before, minute: after.minute }
+  claim (to < from)
+    == (not is_shaded_at(foreseen, side, from)
+      and any nearer in 0..from { is_shaded_at(foreseen, side, nearer) })
+
+  // It never goes looking for shade on the east side.
+  claim if side is :east { to == from }
+
+  // Unless its rival steps aside, it loses the shade only when there's none left anywhere.
+  claim if before.is_in_rivals_shade(side) and not after.is_in_rivals_shade(side) {
+    after.lizard(side.other()).steps_back > before.lizard(side.other()).steps_back
+      or every place in 0..4 { not is_shaded_at(after, side, place) }
+  }
+}
+
 // Returns the sand's temperature at a point in each frame, by the same steps as in `play`.
 pub fn sand_history(point: balance.Point, frames: [Frame]) -> List<SandHeat> {
   claim result.size == frames.size

@@ -118,6 +118,15 @@ table Motion.movement(self, coming_shade: Shade) -> Movement {
   :stand_in_shade | _       => :stay
 }
 
+// Standing in the shade never leans or steps aside, and every other motion does just what it says.
+claim every motion: Motion, shade: Shade {
+  if motion is :stand_in_shade {
+    motion.movement(shade) is :stay | :step_closer
+  } else {
+    motion.movement(shade).name == motion.name
+  }
+}
+
 const first_diagonal: Planted = [true, false, true, false]
 const second_diagonal: Planted = [false, true, false, true]
 
@@ -217,6 +226,12 @@ pub fn Rule.decide(self, senses: Senses) -> Move uses nothing {
 
   movement = motion.movement(senses.coming_shade)
   Move { motion: movement, planted: footwork.planted(movement, senses) }
+}
+
+// The coming shade makes no difference to a rule that doesn't ask to stand in it.
+pub proof fn other_rules_ignore_the_coming_shade(rule: Rule, senses: Senses, coming_shade: Shade) {
+  require every clause in rule.clauses { clause.action is not :motion(:stand_in_shade) }
+  claim rule.decide(Senses { ..senses, coming_shade }) == rule.decide(senses)
 }
 
 // Whether the first clause of this kind to apply is at this position, or else there's none.
