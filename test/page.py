@@ -9,13 +9,14 @@ RULES = [
     "step aside if leaned on and heat above {}; lean if touching; step closer; lift the hottest",
     "plant all if heat above {}; swap diagonals",
     "lean if heat above {}; step closer; lift the hottest",
+    "lean back only if leaned on and heat above {}; stand in the other’s shade; swap diagonals",
 ]
 COUNT = 100
 
 names = [f"<b>L'{n}\"&" for n in range(COUNT)]
 with open("form.txt", "w", encoding="utf-8") as form:
     for n, name in enumerate(names):
-        print(f"{name}: {RULES[n % 3].format(40 + n / 20)}", file=form)
+        print(f"{name}: {RULES[n % len(RULES)].format(40 + n / 20)}", file=form)
 
 command = [os.environ["PROGRAM"], "--no-roster", "form.txt"]
 table = subprocess.run(command, check=True, capture_output=True, encoding="utf-8").stdout
