@@ -141,42 +141,44 @@ Proved, for any rules and any field:
 - **Fairness.** What a lizard senses depends only on its own body, the time, and its rival's place,
   feet, falls, and whether it's leaning or down. The rival's toes and next move make no difference.
 - **Rules.** A lizard obeys the first motion and the first footwork that apply. Each footwork lifts
-  the feet that it should, with ties as NOTES.md gives them.
+  the feet that the table above says, with equally hot feet in the order that NOTES.md gives.
 - **Standing in the shade.** A lizard that obeys it stands upright, and stays or takes one step closer.
-  It steps just when it would be shaded nearer the crest but not where it stands, going by the sun as
-  the minute ends and the rival's place as it began. It never steps on the east side. If it begins the
-  minute shaded, it ends it shaded, unless its rival steps aside or there's no shade left to stand in.
-  A rule without this motion chooses the same wherever the shade will be.
-- **Heat.** In every minute, each planted foot gets hotter, by the sand under it and its load, and
-  each lifted foot gets cooler unless it's already as cool as the breeze. That sand is the same as is
-  worked out for the photograph. A foot always leaves the sand cooler than it would be in the open.
-- **Winning.** A match stops in the first minute that a toe is unbearable, or at noon. Its winner has
-  the cooler hottest toe, the margin is the difference, and it's a dead heat just when they're equal.
-- **Results.** They have each pairing exactly once from each side, and each has the winner, margin,
-  length, falls and betrayals of that match. The standings have each lizard once, add up its results,
-  and are ranked by points and then heat difference.
-- **The replay.** Its frames are those of the closest match, or of equally close ones the longest and
-  then the first. When a lizard is followed, that's among the matches in view.
+  It steps just when it would be shaded nearer the crest but not where it stands. For that it goes by
+  the sun at the end of the minute, and its rival's place at the start. It never steps on the east
+  side. Once shaded, it keeps the shade, unless its rival steps aside or there's none left to stand in.
+  A rule without this motion never looks ahead to where the shade will be.
+- **Heat.** In every minute, each planted foot gets hotter, and each lifted foot gets cooler unless
+  it's already as cool as the breeze. Feet are heated by the same sand as is worked out for the
+  photograph. A foot always leaves the sand cooler than it would be in the open.
+- **Winning.** A match stops in the first minute that a toe reaches 45°, or at noon. Each lizard's
+  hottest toe is then compared. The cooler wins, the margin is the difference, and it's a dead heat
+  just when they're equal.
+- **Results.** Each pairing is played exactly once from each side, and its result has the winner,
+  margin, length, falls and betrayals of that match. The standings have each lizard once, add up its
+  results, and are ranked by points and then heat difference.
+- **The replay.** It's the closest match, minute for minute, or of equally close ones the longest and
+  then the first. When a lizard is followed, it's chosen from the matches in view.
 - **Following.** The matches in view are just that lizard's, against the rival and on the side that
   were chosen. Following changes no result or standing.
-- **Clauses.** The clauses found for a minute of a match in view are the first of each kind that
-  applied, and give the move that the lizard made. It's called down in just the second and third
-  minutes of a fall. Obeyed adds up to the minutes in view, for the body and again for the feet.
+- **Clauses.** For each minute of a followed lizard's match, the program finds the motion and the
+  footwork that it really obeyed. It counts as `down` in just the second and third minutes of a fall.
+  Obeyed adds up to the minutes in view, for the body and again for the feet.
 - **Incidents.** A step is called a betrayal, and a betrayal fatal, exactly when NOTES.md says, which
   doesn't mean that it changed the result. Each incident that's chosen for a caption happened in its
   minute, and every fall is chosen.
 
-The proofs stop at those frames, results, clauses and incidents, before anything is worded or drawn. They're
-about runs that finish: that the program never panics isn't proved, and indexes, arithmetic and a few
+The proofs start after the entries are read, and stop before anything is worded or drawn. They're about
+runs that finish: that the program never panics isn't proved, and indexes, arithmetic and a few
 preconditions are checked as it runs. The claims also share a few one-line helpers with the code, such
-as the one that picks a side's lizard from a frame, and those are only tested.
+as the one that picks out a side's lizard, and those are only tested.
 
 Only tested:
 - Reading entries, what each word and condition means, and so whether a clause applies, and that each
   sense has the right value. That takes in `lean back` and `only if`, which are read as the very same
   clauses as `lean` and `if`.
 - The shape of a shadow, and how fast the sand and the toes heat and cool.
-- Finding a lizard by its name, and matching a clause with its wording.
+- Finding a lizard by its name, matching a clause with its wording, and that the clauses shown with
+  the replay are taken from that same match.
 - Each clause's own Obeyed, Overruled and Falls, which are compared with a plain count.
 - That the page calls a match the day's closest only if it is.
 - The names and figures in the captions, the report and the tables, and which lesser news is told.
