@@ -44,3 +44,37 @@ One bug was found, in how the story is printed. No result, figure or clause was 
   and a page of 52 MB).
 - Four pages in Chromium, with a followed lizard, long names and right-to-left names. Japanese names
   couldn't be judged, for want of a font, and no other browser was tried.
+
+## 2027-01-06, at 66f898f
+A second review of the same code, which looked at the captions, the story, the moving picture and
+saving. No new bug was found. The bug above is still there, and also runs together a Hebrew name and a
+number, as in `אבי 2`.
+
+### For the owner to decide
+- **A lizard whose name begins with `#` is left out without a word.** A form that has only
+  `#1 Fan: swap diagonals` gives the standings of the eight house lizards. README.md does say that such
+  lines are skipped, but nothing warns that a form entered nobody.
+- **The story names just one of the lizards that share last place.** Enter `A: hold`, `B: plant all` and
+  `C: stay`. All three are ranked ninth, and the story says "C, at the bottom on 4 points". That's true,
+  but a shared title is told as shared.
+- **A joined emoji in a name stretches its line of type.** With `👨‍👩‍👧‍👦🦎 Nguyễn` as the traitor, the
+  headline's "Et tu," is about one and a half times as wide as usual. It can still be read.
+
+### What was tried
+- 2,000 random fields of two to four lizards, with one followed on the west side. The names and figures
+  in the captions, the story and the grid of matches were compared with the terminal's tables, and so
+  were the red cell and "the day's closest". All agreed, and every fall had a caption. They took in 57
+  fatal betrayals, three traitors who fell as they stepped aside, and one dead heat.
+- The ticket's promises, on 300 random fields with the house roster. Without the new phrases, the page
+  and the tables were the same, byte for byte, as from the program before the ticket (35896eb). Writing
+  `lean back` and `only if`, with odd case and spacing, changed only the wording in the tables. Reversing
+  the entries changed no standing.
+- The house page, played in real time in Chromium. All 104 shots appeared, and the scoreboard always
+  showed just one. Also pictures in the middle of a lean, a fall and a dive, in the fourth loop, of a dead
+  heat, at three steps back, and of eleven lizards in a narrow window.
+- Eight runs saving one page at once, and a save that failed part way, which kept the old page. The page
+  sent to a named pipe and through good, dangling and looping links. Standard output full or closed.
+- Names that begin with a dash, or differ by case in German, Greek or Turkish. Clauses with `or`, a
+  trailing comment, or both `if` and `unless`, which are all refused.
+- Not seen: a match that lasts until noon. The longest in a field of 158 was 118 minutes. No other
+  browser was tried.
