@@ -1,11 +1,7 @@
 # Notes
 
 ## Open questions about the spec
-- **Should `stand in the other's shade` know of a step that the rival takes in the same minute?** The
-  ticket goes by "where the rival's shadow lies as that minute ends". But both lizards choose at once,
-  so that would tell a rule its rival's next move, against rule 4. We keep rule 4: the lizard goes by
-  the sun as the minute ends, and by the place where it saw its rival as the minute began. That's just
-  what the ticket says unless the rival steps in that minute, and then the lizard reacts in the next.
+None.
 
 ## Rules that must always hold
 1. A lizard topples exactly when its weight falls outside its support. Alone it can lift two feet,
@@ -22,7 +18,7 @@
 9. Every minute in view is counted once for the body and once for the feet. So Obeyed for the motions,
    `no motion` and `down` adds up to the minutes played, and likewise for footwork.
 10. A lizard that obeys `stand in the other's shade` either stays or takes one step closer. It never
-    leans or steps aside.
+    leans or steps aside. It goes by the sun as the minute ends, and its rival's place as it began.
 11. Writing `lean back` for `lean`, or `only if` for `if`, changes no match.
 
 ## Other rules that a user would notice
