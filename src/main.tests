@@ -78,6 +78,20 @@ test "a form that's mistaken for the page's name isn't overwritten" with scenari
   })
 }
 
+test "nor is one that has a mistake in it, or is in UTF-16" with scenarios {
+  form = each(
+    concat(["Gus: stand in the others shade\n"]),
+    concat(["# Gus: swap diagonals\n"]),
+    concat([[0xff, 0xfe], "Gus: hold\n".bytes.flat_map(byte => concat([[byte, 0]]))]),
+  )
+  (arguments, name) = each(("-o mine.txt", "mine.txt"), ("", "sports-page.svg"))
+  with_tool(() => {
+    write_file(name, form)
+    expect run_command(arguments) == refusal(2, "the page would overwrite {name}")
+    expect read_file_bytes(name) == form
+  })
+}
+
 test "however the command is run, a file that has a lizard in it is left as it was" with scenarios {
   name = each("mine", "sports-page.svg")
   form = each(
