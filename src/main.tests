@@ -108,6 +108,45 @@ test "however the command is run, a file that has a lizard in it is left as it w
   })
 }
 
+type Opening = nothing | page | near_miss(u8)
+
+const near_misses: List<Text> = [
+  "<sv",
+  " <svg",
+  "\n<svg",
+  "\u{feff}<svg",
+  "<SVG",
+  "<?xml?><svg",
+  "\n",
+]
+
+test "whatever a file holds, it's replaced only if it's empty or a page" (
+  opening: Opening,
+  rest: List<u8>,
+  has_lizard: Bool,
+  has_usual_name: Bool,
+) with scenarios {
+  start = match opening {
+    :nothing => ""
+    :page => "<svg"
+    :near_miss(pick) => near_misses[Int(pick) % near_misses.size]
+  }
+
+  contents = concat([start, rest, if has_lizard { "\nGus: hold" } else { "" }])
+  (option, name) = if has_usual_name { ("", "sports-page.svg") } else { ("-o mine", "mine") }
+  with_tool(() => {
+    write_file(name, contents)
+    outcome = run_command("--no-roster duel {option}")
+    if contents.is_empty() or contents.starts_with("<svg") and not has_lizard {
+      expect outcome.exit_code == 0
+      expect read_file(name) is some(svg) and svg.contains("Dancer")
+    } else {
+      expect outcome == refusal(2, "the page would overwrite {name}")
+      expect read_file_bytes(name) == contents
+    }
+  })
+}
+
 test "a run that's refused leaves the old page" with scenarios {
   with_tool(() => {
     write_file("sports-page.svg", "yesterday's news")
