@@ -20,6 +20,8 @@ None.
 10. A lizard that obeys `stand in the other's shade` either stays or takes one step closer. It never
     leans or steps aside. It goes by the sun as the minute ends, and its rival's place as it began.
 11. Writing `lean back` for `lean`, or `only if` for `if`, changes no match.
+12. The page replaces a file only if it's empty or begins with `<svg`. A file that's refused is left
+    exactly as it was.
 
 ## Other rules that a user would notice
 - A fall doesn't lose the match. It costs time on the hot sand, which is often fatal.
@@ -51,8 +53,8 @@ None.
 - A form's lines may end in any of Unicode's ways, and any of them may begin with a byte-order mark.
 - Names that differ only in case are the same lizard, and entering one twice is refused. Names that
   only look alike, as when one has an invisible character, are different lizards.
-- The page replaces any file of its name, except an entry form. That's a file which is given as one,
-  or which has a valid entry on any line.
+- The page isn't written to a standard stream that's redirected to an entry form. That's a file which
+  is given as one, or which has a valid entry on any line.
 - If the page goes to standard output, as with `-o /dev/stdout`, the standings go to standard error,
   and a followed lizard's tables go with them.
 - No name comes straight before another name or a figure in the story or a caption, since a browser

@@ -17,8 +17,13 @@ match, and the halftone dots are the temperatures.
     tmp/main mine.txt --follow Gus        # replays Gus's closest match, and says what each clause did
 
 It exits with 1 for a mistake in the entries, 2 for a wrong option, a lizard or a match that isn't
-there to follow, a file that can't be read or a page that would overwrite a form, and 3 if the page
+there to follow, a file that can't be read or one that the page mustn't replace, and 3 if the page
 can't be saved. The same entries and options always give the same page.
+
+The page replaces an existing file only if that file is empty or begins with `<svg`, and never if it's
+given as a form or has an entry in it. Otherwise the command names the file, leaves it as it was, and
+prints no standings. That goes for sports-page.svg too, and through links. A pipe, a device or a
+standard stream is just written to.
 
 ## The game
 Play starts at ten, with each lizard two steps back from the crest on its own side. Each minute,
@@ -188,7 +193,7 @@ Only tested:
   more, they compare a followed lizard's clauses in every shot with those in the terminal.
 - That a line of type stays in the room that it's given, for a sample of letters from several
   alphabets.
-- Exit codes, that the page arrives whole wherever it's sent, and that it never replaces an entry form.
+- Exit codes, that the page arrives whole wherever it's sent, and which files it may replace.
 
 The tests also keep the FLOP! and DIVE! boxes inside the photograph, and the clauses below its picture.
 Nothing else checks how the page looks, such as where things are placed or whether they can be read.

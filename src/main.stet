@@ -66,15 +66,29 @@ fn read_view(options: Options, field: [Entrant]) -> View? {
 
 fn Options.page_name(self) -> Str { @out?.text() else default_page }
 
-// A pipe or a terminal isn't read, since that would wait for somebody to write to it.
-fn has_entries(path: Path) -> Bool {
-  io.stat(path) is some(stat)
-    and stat.kind is :file
-    and entries.has_entry(io.read(path).utf8_lossy())
+// Whether `io.save_or_print` takes a path for a standard stream, which it adds to and never
+// replaces. Comparing files can't tell, since `-o notes >> notes` does replace the notes.
+fn is_standard_stream(path: Path) -> Bool {
+  path.display() is "/dev/stdout" | "/dev/fd/1"
+    or Disk.open(:path(path), :to_stream, :default) is :ok(_)
 }
 
-fn would_overwrite(form: Str) -> Failure {
-  Failure { exit_code: 2, message: "the page would overwrite {form}" }
+const page_opening = "<svg"
+
+// Whether there's a file at the path that the page has to leave alone.
+fn is_protected(path: Path) -> Bool {
+  stat = io.stat(path) else return false
+
+  // A pipe or a terminal isn't read, since that would wait for somebody to write to it.
+  if stat.kind is not :file { return false }
+  opening = io.open(path).reader(max_bytes: page_opening.size).read_all()
+  is_replaceable = opening.is_empty() or opening == page_opening.bytes
+  if not is_replaceable and not is_standard_stream(path) { return true }
+  entries.has_entry(io.read(path).utf8_lossy())
+}
+
+fn would_overwrite(name: Str) -> Failure {
+  Failure { exit_code: 2, message: "the page would overwrite {name}" }
 }
 
 // Returns whether the page took the place of standard output, which can then hold nothing else.
@@ -84,7 +98,7 @@ fn save_page(options: Options, svg: Str) -> Bool {
     if io.is_same_file(form.path(), path) { fail would_overwrite(form.text()) }
   }
 
-  if has_entries(path) { fail would_overwrite(options.page_name()) }
+  if is_protected(path) { fail would_overwrite(options.page_name()) }
 
   // This has to be asked first, since saving puts a new file under the name.
   is_stdout = io.is_same_file(path, "/dev/stdout")

@@ -53,7 +53,7 @@ test "what's saved and printed is the championship of every form, in place of an
     played = tournament.play(entries.parse("{duel}{late}"))
 
     // A page prints rules and a sample entry, but that doesn't make it a form.
-    old_page = each("yesterday's news", page.render(tournament.play(entries.parse(duel))))
+    old_page = each("", "<svg>yesterday's news", page.render(tournament.play(entries.parse(duel))))
     write_file("sports-page.svg", old_page)
     expect run_command("--no-roster duel late").stdout.starts_with(standings.as_text(played))
     expect read_file("sports-page.svg") == page.render(played)
@@ -149,13 +149,13 @@ test "whatever a file holds, it's replaced only if it's empty or a page" (
 
 test "a run that's refused leaves the old page" with scenarios {
   with_tool(() => {
-    write_file("sports-page.svg", "yesterday's news")
+    write_file("sports-page.svg", "<svg>yesterday's news")
     write_file("impostor", "BRUTUS: hold")
     write_file("hermit", "Gus: hold")
     expect run_command("impostor") == refusal(1, "impostor:1: BRUTUS is already entered")
     expect run_command("--no-roster hermit") == refusal(1, "it takes at least two lizards")
     expect run_command("--no-such-option").exit_code == 2
-    expect read_file("sports-page.svg") == "yesterday's news"
+    expect read_file("sports-page.svg") == "<svg>yesterday's news"
   })
 }
 
