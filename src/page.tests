@@ -212,6 +212,21 @@ test "nor do those of a followed lizard and its rival" {
   }
 }
 
+// A browser moves a piece of text by `dx` to the right, and so onto the word before it if that was
+// written from the right.
+test "the words of a Hebrew or Arabic name aren't moved onto each other in the story" {
+  (first, second) = each(("אבי כהן הגדול", "محمد بن علي"), ("אבי 2", "Brutus"))
+  played = tournament.play(entries.parse("""
+    {first}: lean if touching; step closer; lift the hottest
+    {second}: step aside if leaned on and heat above 43; lean if touching; step closer; lift the hottest
+    """))
+  lines = story(played, 300).parts.map(part => part.text())
+  expect lines.any(line => line.contains("אבי")) and lines.any(line => line.contains(" dx="))
+  for line in lines.filter(line => line.contains(" dx=")) {
+    expect not "אבי כהן הגדול محمد بن علي".words().any(word => line.contains(word))
+  }
+}
+
 test "the result in red is the replayed one, when that isn't the day's closest" {
   whole = samples.field_of([0, 6, 9])
   played = samples.following(whole, tournament.View { entrant: 0, rival: 1, side: sand.Side.east })
