@@ -59,6 +59,8 @@ None.
   and a followed lizard's tables go with them.
 - No name comes straight before another name or a figure in the story or a caption, since a browser
   would swap them if the name were in Hebrew or Arabic.
+- A line of the story isn't justified if it has Hebrew, Arabic or other right-to-left letters in it.
+  A name in those reads from the right, numbers and all, even where it runs on to another line.
 - A viewer that can't animate shows the fatal betrayal, or else the last minute.
 - In the halftone, sand and toes have separate scales, which the key gives.
 - The FLOP! and DIVE! boxes stay inside the photograph.

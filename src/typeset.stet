@@ -59,8 +59,21 @@ fn Font.text_element(self, content: Html, x: Int, y: Int, anchor: Anchor, length
   "<text x='{x}' y='{y}' font-size='{@size}' font-weight='{@face.weight}' font-style='{@face.style}' fill='{@color}' text-anchor='{anchor.name}' textLength='{length}' lengthAdjust='{fit}'>{content}</text>\n"
 }
 
+// It's invisible, and a browser takes it for a letter that's written from the right.
+const right_to_left_mark = '\u{200f}'
+
+// The ranges are those that Unicode keeps for Hebrew, Arabic and other such alphabets.
+fn is_right_to_left(c: Char) -> Bool {
+  c == right_to_left_mark
+    or c is '\u{590}'..='\u{8ff}' | '\u{fb1d}'..='\u{fdff}' | '\u{fe70}'..='\u{fefc}'
+    or c is '\u{10800}'..='\u{10fff}' | '\u{1e800}'..='\u{1efff}'
+}
+
 // The spaces take up the slack, and `textLength` corrects whatever the estimate got wrong.
 fn Font.justified(self, text: Str, y: Int, room: Int) -> Html {
+  // `dx` moves a word to the right, and so onto its neighbor if they're written from the right.
+  if text.chars.any(c => is_right_to_left(c)) { return @line(text, 0, y, room) }
+
   gaps = text.count(" ")
   slack = F64(room) - @width(text)
   if gaps == 0 or slack < 0.0 or slack > F64(2 * gaps * @size) { return @line(text, 0, y, room) }
@@ -74,8 +87,28 @@ fn Font.justified(self, text: Str, y: Int, room: Int) -> Html {
   @text_element("{words}", 0, y, :start, room)
 }
 
+fn has_direction(c: Char) -> Bool { unicode.is_letter(c) or c == right_to_left_mark }
+
+// A browser orders each row by itself, so a number or a dash that's beside a break in a
+// right-to-left name would go to the wrong end. A mark stands in for the letter across the break.
+fn keep_direction(take rows: List<Text>) -> List<Text> {
+  for index in 1..rows.size {
+    (above, below) = (rows[index - 1].char_list(), rows[index].char_list())
+    last_letter = above.last_where(c => has_direction(c)) else continue
+    if not is_right_to_left(last_letter) { continue }
+    if below is [first, ..] and not has_direction(first) {
+      rows[index] = "{right_to_left_mark}{rows[index]}"
+    }
+
+    goes_on = below.first_where(c => has_direction(c)) is some(next) and is_right_to_left(next)
+    if goes_on and above.last() != last_letter { rows[index - 1].push_char(right_to_left_mark) }
+  }
+
+  rows
+}
+
 pub fn Font.wrap(self, text: Str, room: Int) -> List<Text> {
-  wrapping.at_spaces(text, F64(room), words => @width(words))
+  keep_direction(wrapping.at_spaces(text, F64(room), words => @width(words)))
 }
 
 pub type Alignment = left | centered | justified
