@@ -101,3 +101,34 @@ pub fn hottest_of(lizard: Lizard) -> Int { lizard.toes.max() else panic("it has 
 
 // Writes hundredths of a degree as the page should, without the page's own helper.
 pub fn in_degrees(heat: Int) -> Text { "{(F64(heat) / 100.0).to_fixed(2)}°" }
+
+// Chromium's widths for Liberation Serif Bold, in thousandths of the font's size. It takes the
+// Hebrew letter and the emoji from other fonts.
+pub const measured: List<(Text, Int)> = [
+  (" ", 250),
+  ("i", 278),
+  ("ł", 278),
+  ("′", 281),
+  ("t", 333),
+  ("s", 389),
+  ("r", 444),
+  ("a", 500),
+  ("J", 500),
+  ("1", 500),
+  ("\"", 555),
+  ("ñ", 556),
+  ("α", 558),
+  ("É", 667),
+  ("ש", 708),
+  ("æ", 722),
+  ("H", 778),
+  ("Ω", 801),
+  ("m", 833),
+  ("ш", 844),
+  ("M", 944),
+  ("Ж", 989),
+  ("W", 1000),
+  ("—", 1000),
+  ("Ю", 1126),
+  ("🦎", 1248),
+]

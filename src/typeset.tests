@@ -1,4 +1,5 @@
 import html
+import ./samples { measured }
 
 // Returns how wide a browser draws a line, given how wide its letters are when left alone.
 fn drawn_width(line: Html, natural: F64) -> F64 {
@@ -12,37 +13,6 @@ test "a Greek headline stays on the page" {
   line = Font { size: 88, face: :bold }.line("Et tu, ΜΕΓΑΣ ΑΛΕΞΑΝΔΡΟΣ?", 560, 0, 1120, :middle)
   expect drawn_width(line, 1212.4) <= 1120.0
 }
-
-// Chromium's widths for Liberation Serif Bold, in thousandths of the font's size. It takes the
-// Hebrew letter and the emoji from other fonts.
-const measured: List<(Text, Int)> = [
-  (" ", 250),
-  ("i", 278),
-  ("ł", 278),
-  ("′", 281),
-  ("t", 333),
-  ("s", 389),
-  ("r", 444),
-  ("a", 500),
-  ("J", 500),
-  ("1", 500),
-  ("\"", 555),
-  ("ñ", 556),
-  ("α", 558),
-  ("É", 667),
-  ("ש", 708),
-  ("æ", 722),
-  ("H", 778),
-  ("Ω", 801),
-  ("m", 833),
-  ("ш", 844),
-  ("M", 944),
-  ("Ж", 989),
-  ("W", 1000),
-  ("—", 1000),
-  ("Ю", 1126),
-  ("🦎", 1248),
-]
 
 // Some machines have no Times, and set the page in something as much as a third wider.
 type FontPercent = Int where 100 <= it <= 133

@@ -7,6 +7,7 @@ import random
 import re
 import shutil
 import subprocess
+import string
 import sys
 
 if not shutil.which("chromium"):
@@ -20,12 +21,13 @@ RULES = [
     "hold",
 ]
 
-# Gives each line's words, and where each of its characters starts and ends.
+# Gives each line's words, its width, and where each of its characters starts and ends.
 MEASURE = """
 document.querySelector("pre").textContent = JSON.stringify(
   [...document.querySelectorAll("text")].map(text => {
     const boxes = text.textContent.split("").map((_, at) => text.getExtentOfChar(at));
-    return {words: text.textContent, spans: boxes.map(box => [box.x, box.x + box.width])};
+    const spans = boxes.map(box => [box.x, box.x + box.width]);
+    return {words: text.textContent, spans, width: text.getComputedTextLength()};
   })
 );
 """
@@ -90,3 +92,53 @@ for field, story in zip(fields, stories):
                 pairs_seen += 1
 
 assert pairs_seen > 500
+
+# In the tables, no line of a name is squeezed to less than two thirds of its width, and a word is
+# broken only if it would have to be. The program has to estimate that, so it's given a margin: a
+# tenth in English, and elsewhere it just mustn't break a word that fits unsqueezed.
+ENGLISH = [string.ascii_lowercase, string.ascii_letters + string.digits, "rJtj", "il", "WM"]
+OTHERS = RIGHT_TO_LEFT[:2] + [
+    "سشصضطظ",
+    "абвгдежзийклмнопрстуфхцчшщыэюя",
+    "АБВГДЕЖЗИЙКЛМНОПРСТУФХЦЧШЩЫЭЮЯ",
+    "αβγδεζηθικλμνξοπρστυφχψω",
+    "ΑΒΓΔΕΖΗΘΙΚΛΜΝΞΟΠΡΣΤΥΦΧΨΩ",
+    "aeinrstéñøßł",
+    ["🦎", "❤️", "🌵"],
+]
+ROOMS = {("16", "start"): 170, ("13", "start"): 158, ("13", "middle"): 87}
+NAME_LINE = r"(<text [^>]*font-size='(1[36])'[^>]*text-anchor='(start|middle)'[^>]*>)(.*?)</text>"
+
+squeezed, broken = [], []
+for alphabet in ENGLISH + OTHERS:
+    for _ in range(3):
+        # Each name begins with its own digit, which shows where its lines start.
+        field = [
+            " ".join([f"{n}."] + [word_in(alphabet, 36) for _ in range(rng.randint(1, 2))])
+            for n in range(10)
+        ]
+        page = page_of(field)
+        tables = page[page.index(">Betrayals<") :]
+        for tag, size, anchor, words in re.findall(NAME_LINE, tables):
+            words = words.replace("\u200f", "")
+            if re.match(r"\d\.", words):
+                name = rest = field[int(words[0])]
+            assert rest.startswith(words), f"{words} isn't next in {name}"
+            rest = rest[len(words) :]
+
+            unsqueezed = re.sub(" textLength='.*?'", "", tag)
+            length = re.search(r"textLength='(\d+)'", tag)
+            squeezed.append((f"{unsqueezed}{words}</text>", length, ROOMS[size, anchor]))
+            if rest and not rest.startswith(" "):
+                word = name[: -len(rest)].split()[-1] + rest.split()[0]
+                most = 1.5 * 0.9 if alphabet in ENGLISH and "bold" in tag else 1
+                broken.append((f"{unsqueezed}{word}</text>", most * ROOMS[size, anchor]))
+            rest = rest.lstrip()
+
+for (_, length, room), line in zip(squeezed, set_in_chromium(page, [each[0] for each in squeezed])):
+    drawn = int(length[1]) if length else line["width"]
+    assert line["width"] * 2 / 3 <= drawn <= room, f"{line['words']}: {line['width']} in {drawn}"
+for (_, most), line in zip(broken, set_in_chromium(page, [each[0] for each in broken])):
+    assert line["width"] > most, f"{line['words']} is broken, though it's just {line['width']} wide"
+
+assert len(squeezed) > 1000 and len(broken) > 300
