@@ -61,6 +61,10 @@ None.
   would swap them if the name were in Hebrew or Arabic.
 - A line of the story isn't justified if it has Hebrew, Arabic or other right-to-left letters in it.
   A name in those reads from the right, numbers and all, even where it runs on to another line.
+- In the page's standings and grid, a name is squeezed to no less than two thirds of its width. One
+  that needs more room runs on to further lines, and its row grows. It's broken at spaces, and inside
+  a word, with no hyphen, only if that word alone won't fit even when squeezed. Widths are estimated
+  for Times, and on the wide side, so a name that would only just fit may be broken too.
 - A viewer that can't animate shows the fatal betrayal, or else the last minute.
 - In the halftone, sand and toes have separate scales, which the key gives.
 - The FLOP! and DIVE! boxes stay inside the photograph.

@@ -193,8 +193,10 @@ Only tested:
   more, they compare a followed lizard's clauses in every shot with those in the terminal.
 - That a line of type stays in the room that it's given, for a sample of letters from several
   alphabets.
-- That the words of right-to-left names in the story are apart and in order. A script measures random
-  names in Chromium, and is skipped where that isn't installed.
+- That the words of right-to-left names in the story are apart and in order, and that a name in the
+  tables is whole and keeps two thirds of its width. A script measures random names in Chromium, and is
+  skipped where that isn't installed. A name made of unusually wide signs, such as `‱`, or a page
+  that's set in a wider font than Times, can be squeezed further.
 - Exit codes, that the page arrives whole wherever it's sent, and which files it may replace.
 
 The tests also keep the FLOP! and DIVE! boxes inside the photograph, and the clauses below its picture.

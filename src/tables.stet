@@ -2,7 +2,7 @@
 import ./standings
 import ./toes
 import ./tournament { Result, Tournament }
-import ./typeset { Column, Font }
+import ./typeset { Anchor, Column, Font }
 
 const heading = Font { size: 13, face: :bold }
 const small_print = Font { size: 14, face: :italic }
@@ -23,6 +23,23 @@ fn add_stripe(edit column: Column, index: Int, height: Int) {
   column.draw(
     "<rect y='{column.height}' width='{column.width}' height='{height}' opacity='.06'/>\n"
   )
+}
+
+// A name in a table, on as many lines as it needs.
+type Name { font: Font, room: Int, lines: List<Text> }
+
+fn Name.new(font: Font, name: Str, room: Int) -> Name {
+  Name { font, room, lines: font.wrap_name(name, room) }
+}
+
+// How much taller it makes its row.
+fn Name.overrun(self) -> Int { (@lines.size - 1) * @font.leading() }
+
+// `y` is the first line's baseline.
+fn add_name(edit column: Column, name: Name, x: Int, y: Int, anchor: Anchor = :start) {
+  for index, line in name.lines {
+    column.draw(name.font.line(line, x, y + index * name.font.leading(), name.room, anchor))
+  }
 }
 
 // How wide each of the standings' figures is.
@@ -53,13 +70,15 @@ pub fn league(played: Tournament, width: Int) -> Column {
   for index, row in played.standings {
     var wording = Column { width: rule_width, height: 4 }
     wording.add_paragraph(small_print, played.field[row.entrant].wording)
-    add_stripe(edit column, index, wording.height + 5)
     font = Font { size: 16, face: if row.rank == 1 { :bold } else { :roman } }
+    name = Name(font, played.name(row.entrant), name_width)
+    height = max(wording.height + 5, 26 + name.overrun())
+    add_stripe(edit column, index, height)
     column.draw(font.line("{row.rank}", 28, column.height + 18, 28, :end))
-    column.draw(font.line(played.name(row.entrant), 38, column.height + 18, name_width))
+    add_name(edit column, name, 38, column.height + 18)
     column.place(wording, rule_x)
     add_figures(edit column, font, standings.figures(row))
-    column.skip(wording.height + 5)
+    column.skip(height)
   }
 
   column
@@ -90,16 +109,21 @@ pub fn results(played: Tournament, width: Int) -> Column {
     middles = List.filled_by(strip.size, index => name_width + cell_width * index + cell_width / 2)
     y = column.height + 18
     column.draw(small_print.line("West, against east:", 8, y, name_width))
+    var overrun = 0
     for index, east in strip {
-      column.draw(heading.line(played.name(east), middles[index], y, cell_width - 8, :middle))
+      name = Name(heading, played.name(east), cell_width - 8)
+      add_name(edit column, name, middles[index], y, :middle)
+      overrun = max(overrun, name.overrun())
     }
 
-    column.skip(25)
+    column.skip(25 + overrun)
     column.add_rule(1)
     for row, west in order {
-      add_stripe(edit column, row, 24)
+      name = Name(heading, played.name(west), name_width - 12)
+      height = 24 + name.overrun()
+      add_stripe(edit column, row, height)
       baseline = column.height + 17
-      column.draw(heading.line(played.name(west), 8, baseline, name_width - 12))
+      add_name(edit column, name, 8, baseline)
       for index, east in strip {
         if west == east { continue }
         result = by_pair.get((west, east)) else panic("every pairing was played")
@@ -112,7 +136,7 @@ pub fn results(played: Tournament, width: Int) -> Column {
         column.draw(font.line(scoreline(result), middles[index], baseline, cell_width - 4, :middle))
       }
 
-      column.skip(24)
+      column.skip(height)
     }
 
     column.skip(10)

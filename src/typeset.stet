@@ -32,6 +32,8 @@ fn char_width(c: Char) -> Int {
     'M' | 'W' | '@' | '%' | '—' => 915
     'A'..='Z' => 710
     ' '..='~' => 500
+    '\u{633}'..='\u{638}' => 850  // These are the widest Arabic letters, seen to zah.
+    '\u{fe0f}' => 560             // This turns the sign before it into an emoji.
     else => unicode.char_width(c) * if unicode.is_upper(c) { 750 } else { 560 }
   }
 }
@@ -109,6 +111,84 @@ fn keep_direction(take rows: List<Text>) -> List<Text> {
 
 pub fn Font.wrap(self, text: Str, room: Int) -> List<Text> {
   keep_direction(wrapping.at_spaces(text, F64(room), words => @width(words)))
+}
+
+// The most that a character is likely to take in any face, where `char_width` is a fair guess. It's
+// at most half as much again, so a line that's set at its estimate keeps two thirds of its width.
+fn widest_char_width(c: Char) -> Int {
+  match c {
+    ' ' | '.' | ',' | '|' => 250
+    'i' | 'l' | '\'' | '/' | '\\' => 278
+    'f' | 'j' | 't' | '!' | '(' | ')' | '-' | ':' | ';' | '[' | ']' | '`' => 333
+    'I' | 's' => 389
+    'c' | 'e' | 'r' | 'z' => 444
+    'b' | 'd' | 'h' | 'k' | 'n' | 'p' | 'q' | 'u' | 'S' | '"' | '~' => 556
+    'F' | 'P' | '+' | '<' | '=' | '>' | '^' => 611
+    'B' | 'E' | 'L' | 'T' | 'Z' => 667
+    'A' | 'C' | 'D' | 'N' | 'R' | 'U' | 'V' | 'X' | 'Y' | 'w' => 722
+    'G' | 'H' | 'K' | 'O' | 'Q' => 778
+    'm' | '&' => 833
+    'M' | 'W' | '@' | '%' => 1000
+    ' '..='~' => 500
+
+    // The rest of the Latin alphabet, and then Cyrillic and Greek.
+    'æ' | 'œ' | 'ď' | 'ŉ' | 'ŵ' => 750
+    'ß'..='ž' | 'ạ'..='ỹ' if unicode.is_lower(c) => 600
+    'ж' | 'м' | 'ф' | 'ш' | 'щ' | 'ы' | 'ю' | 'φ' | 'ψ' | 'ω' | 'ώ' => 840
+    'а'..='я' | 'ά'..='ώ' => 590
+    'Ж' | 'М' | 'Ф' | 'Ш' | 'Щ' | 'Ы' | 'Ю' | 'Μ' | 'Φ' | 'Ψ' => 1125
+    'А'..='Я' | 'Α'..='Ω' => 801
+
+    // Hebrew, and then Arabic as it's written inside a word: alef, beh, teh, theh, lam, noon and
+    // yeh, then seen to zah, and then the rest.
+    '\u{5d0}'..='\u{5ea}' => 710
+    '\u{627}' | '\u{628}' | '\u{62a}' | '\u{62b}' | '\u{644}' | '\u{646}' | '\u{64a}' => 340
+    '\u{633}'..='\u{638}' => 950
+    '\u{621}'..='\u{64a}' => 650
+    else => if unicode.char_width(c) == 2 { 1250 } else { char_width(c) * 3 / 2 }
+  }
+}
+
+// The last letter of an Arabic word can be this much wider, for its tail.
+const arabic_tail = 650
+
+// Whether some text keeps two thirds of its width when it's squeezed into `room`.
+fn Font.fits_legibly(self, text: Str, room: Int) -> Bool {
+  arabic_words = unicode
+    .split_where(text, c => c is not '\u{600}'..='\u{6ff}')
+    .count(word => not word.is_empty())
+  widest = text.char_list().sum(c => widest_char_width(c)) + arabic_words * arabic_tail
+  2 * widest * @size <= 3 * room * 1000
+}
+
+// Cuts a word into pieces that fit, keeping each letter with its accents if there's room for them.
+fn Font.break_word(self, word: Str, room: Int) -> List<Text> {
+  var pieces = List<Text>(), filled = 0.0
+  for cluster in unicode.graphemes(word) {
+    is_whole = @fits_legibly(cluster, room)
+    letters: List<Text> = if is_whole { [Text(cluster)] } else { cluster.chars.map(c => "{c}") }
+    for letter in letters {
+      filled += @width(letter)
+      if edit pieces.last() is some(piece) and filled <= F64(room) {
+        piece.add(letter)
+      } else {
+        filled = @width(letter)
+        pieces.push(letter)
+      }
+    }
+  }
+
+  pieces
+}
+
+// Returns the lines of a name, none of which `line` squeezes to less than two thirds of its width.
+pub fn Font.wrap_name(self, name: Str, room: Int) -> List<Text> {
+  if @fits_legibly(name, room) { return [Text(name)] }
+  words = name.split(' ').map(word => {
+    if @fits_legibly(word, room) { Text(word) } else { @break_word(word, room).join("\n") }
+  })
+
+  @wrap(words.join(" "), room)
 }
 
 pub type Alignment = left | centered | justified

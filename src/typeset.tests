@@ -45,3 +45,27 @@ test "a number or a dash stays in its place when a right-to-left name is broken 
   )
   expect keep_direction(rows.split('|').map(row => Text(row))).join("|") == marked
 }
+
+test "a name stays on one line if it can, and a word is broken only if it alone won't fit" {
+  (name, lines) = each(
+    ("Fair Play Freda II", "Fair Play Freda II"),
+    ("Sir Featherstonehaugh II", "Sir|Featherstonehaugh|II"),
+    ("Sir WWWWWWWWWWWWWW II", "Sir|WWWWWW|WWWWWW|WW II"),
+    ("Александрович АЛЕКСАНДР", "Александрович|АЛЕКСАНДР"),
+    ("W\u{301}".repeat(12), "{"W\u{301}".repeat(6)}|{"W\u{301}".repeat(6)}"),
+    ("🦎\u{200d}".repeat(10), "{"🦎\u{200d}".repeat(5)}|{"🦎\u{200d}".repeat(5)}"),
+  )
+  expect Font { size: 13, face: :bold }.wrap_name(name, 87).join("|") == lines
+}
+
+// Chromium sets both of these in less than their room.
+test "a word isn't broken just because its letters are accented or joined up" {
+  word = each("łsłtrneßéeñłéłßñséaßaøéøe", "وتسلصشيينيسيحدييضق")
+  expect Font { size: 16, face: :bold }.wrap_name(word, 170) == [word]
+}
+
+test "no character's estimate is less than two thirds of its widest" {
+  for code in 0..0x20000 {
+    if Char.of(u32(code)) is some(c) { expect 2 * widest_char_width(c) <= 3 * char_width(c) }
+  }
+}
