@@ -159,6 +159,17 @@ test "a run that's refused leaves the old page" with scenarios {
   })
 }
 
+fn warning(form: Str) -> Text {
+  "noon-dune: {form} enters no lizard; lines that begin with # are skipped\n"
+}
+
+test "a form whose only lizard is taken for a comment is warned of" with scenarios {
+  with_tool(() => {
+    write_file("fan.txt", "#1 Fan: swap diagonals\n")
+    expect run_command("fan.txt") == CommandResult { ..run_command(""), stderr: warning("fan.txt") }
+  })
+}
+
 test "a field that can't play is refused" with scenarios {
   with_tool(() => {
     expect run_command("--no-roster") == refusal(1, "it takes at least two lizards")
