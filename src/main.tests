@@ -170,6 +170,39 @@ test "a form whose only lizard is taken for a comment is warned of" with scenari
   })
 }
 
+type FormLine = blank | spaces | comment | indented_comment | entry
+type Form = List<FormLine> where it.size <= 3
+type Forms = List<Form> where it.size <= 3
+
+test "each form either enters a lizard or is warned of, and a warning changes nothing else" (
+  forms: Forms,
+) with scenarios {
+  with_tool(() => {
+    var all = "", entering = "", warnings = ""
+    for index, form in forms {
+      name = "form{index}"
+      lines = List.filled_by(form.size, at => match form[at] {
+        :blank => Text("")
+        :spaces => Text("\u{feff} \t\r")
+        :comment => "#{at} Fan: hold"
+        :indented_comment => "  # Fan {at}: hold"
+        :entry => "Fan #{index}.{at}: hold"
+      })
+
+      write_file(name, lines.join("\n"))
+      all.add(" {name}")
+      if form.has(:entry) { entering.add(" {name}") } else { warnings.add(warning(name)) }
+    }
+
+    without = run_command("--no-roster{entering}")
+    page_without = read_file("sports-page.svg")
+    expect not without.stderr.contains("enters no lizard")
+    expect run_command("--no-roster{all}")
+      == CommandResult { ..without, stderr: "{warnings}{without.stderr}" }
+    expect read_file("sports-page.svg") == page_without
+  })
+}
+
 test "a field that can't play is refused" with scenarios {
   with_tool(() => {
     expect run_command("--no-roster") == refusal(1, "it takes at least two lizards")
