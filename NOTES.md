@@ -51,6 +51,8 @@ None.
 - `sun` is in whole degrees, rounded down.
 - Of equally hot feet, the first lifted is the far front, then near front, near back and far back.
 - A form's lines may end in any of Unicode's ways, and any of them may begin with a byte-order mark.
+- Forms are read in order, and the run stops at the first that's wrong. So a later one that enters
+  nobody isn't warned of until that's mended.
 - Names that differ only in case are the same lizard, and entering one twice is refused. Names that
   only look alike, as when one has an invisible character, are different lizards.
 - The page isn't written to a standard stream that's redirected to an entry form. That's a file which

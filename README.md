@@ -39,7 +39,8 @@ both choose at once how to move and which feet to lift.
 
 ## Entering a lizard
 An entry is a line with a name, a colon and some clauses, separated by semicolons. Lines that begin
-with `#` are skipped. [src/roster.txt](src/roster.txt) has the house lizards, such as:
+with `#` are skipped, so a name can't begin with one. A form that enters nobody gets a warning on
+standard error. [src/roster.txt](src/roster.txt) has the house lizards, such as:
 
     Brutus: step aside if leaned on and heat above 44; lean if touching; step closer; lift the hottest
 
@@ -197,7 +198,7 @@ Only tested:
   tables is whole and keeps two thirds of its width. A script measures random names in Chromium, and is
   skipped where that isn't installed. A name made of unusually wide signs, such as `‱`, or a page
   that's set in a wider font than Times, can be squeezed further.
-- Exit codes, that the page arrives whole wherever it's sent, and which files it may replace.
+- Exit codes, warnings, that the page arrives whole wherever it's sent, and which files it may replace.
 
 The tests also keep the FLOP! and DIVE! boxes inside the photograph, and the clauses below its picture.
 Nothing else checks how the page looks, such as where things are placed or whether they can be read.

@@ -41,8 +41,14 @@ fn read_field(options: Options) -> Field {
 
   for form in options.forms {
     text = io.read_text(form.path()) catch e { fail Failure { exit_code: 2, message: "{e}" } }
+    size_before = field.size
     entries.enter(edit field, text) catch e {
       fail Failure { exit_code: 1, message: "{form.text()}:{e.line_number}: {e.message}" }
+    }
+
+    if field.size == size_before {
+      name = system.unquoted_line(form.text())
+      Log.line("noon-dune: {name} enters no lizard; lines that begin with # are skipped")
     }
   }
 

@@ -13,6 +13,10 @@ fn refusal(exit_code: Int, message: Str) -> CommandResult {
   CommandResult { exit_code, stderr: "noon-dune: {message}\n" }
 }
 
+fn warning(form: Str) -> Text {
+  "noon-dune: {form} enters no lizard; lines that begin with # are skipped\n"
+}
+
 test "the house roster plays, with any lizards that are entered" with scenarios {
   with_tool(() => {
     house = run_command("")
@@ -62,11 +66,12 @@ test "what's saved and printed is the championship of every form, in place of an
 
 test "no form is overwritten, even one that has the page's usual name" with scenarios {
   with_tool(() => {
-    form = each("Gus: hold", "# Nobody yet")
+    (form, warned) = each(("Gus: hold", Text("")), ("# Nobody yet", warning("sports-page.svg")))
     write_file("sports-page.svg", form)
     forms = each("duel sports-page.svg", "sports-page.svg duel")
+    refused = refusal(2, "the page would overwrite sports-page.svg")
     expect run_command("--no-roster {forms}")
-      == refusal(2, "the page would overwrite sports-page.svg")
+      == CommandResult { ..refused, stderr: "{warned}{refused.stderr}" }
     expect read_file("sports-page.svg") == form
   })
 }
@@ -157,10 +162,6 @@ test "a run that's refused leaves the old page" with scenarios {
     expect run_command("--no-such-option").exit_code == 2
     expect read_file("sports-page.svg") == "<svg>yesterday's news"
   })
-}
-
-fn warning(form: Str) -> Text {
-  "noon-dune: {form} enters no lizard; lines that begin with # are skipped\n"
 }
 
 test "a form whose only lizard is taken for a comment is warned of" with scenarios {
