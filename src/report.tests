@@ -49,6 +49,16 @@ test "a shared title names its lizards, or three of them and how many more" {
   expect paragraphs(played)[0].contains(" L1 will share the trophy with {others}, ")
 }
 
+test "a shared last place names its lizards, or three of them and how many more" {
+  (rivals, names) = each(
+    ("B: plant all", "A and B"),
+    ("B: plant all\nC: stay", "A and B and C"),
+    ("B: plant all\nC: stay\nD: hold\nE: hold", "A and B and C and 2 more"),
+  )
+  played = play_form("A: hold\nDancer: swap diagonals\n{rivals}")
+  expect paragraphs(played)[4].starts_with("{names} share last place on ")
+}
+
 test "a title that's won on heat difference says so" {
   played = play_form("A: swap diagonals\nB: step closer; swap diagonals")
   difference = degrees(played.standings[0].heat_difference)
