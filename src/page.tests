@@ -205,6 +205,12 @@ test "nor do the names that share a title" {
   expect prose(played).filter(words => is_reordered(words)) == []
 }
 
+test "nor do the names that share last place" {
+  lines = ["א", "ב", "ג", "ד", "ה"][..each(2, 3, 5)].map(name => "{name}: hold")
+  played = tournament.play(entries.parse("Dancer: swap diagonals\n{lines.join("\n")}"))
+  expect prose(played).filter(words => is_reordered(words)) == []
+}
+
 test "nor do those of a followed lizard and its rival" {
   whole = tournament.play(entries.parse("א: plant all\nב: swap diagonals\nג: lean"))
   for view in samples.every_view(3) {

@@ -207,19 +207,31 @@ fn check_the_pitch(played: Tournament, words: Str) {
   })
 }
 
+// A lizard is last if it finished ahead of nobody. That's no disgrace if it's true of them all.
+fn check_last_place(played: Tournament, story: [Text]) {
+  last = played.standings.filter(row => played.standings.all(other => {
+    (score(row), row.heat_difference) <= (score(other), other.heat_difference)
+  }))
+
+  expect story.size == if last.size == played.field.size { 0 } else { 1 }
+  [words] = story else return
+
+  names = last.map(row => played.field[row.entrant].name)
+  total = counted(score(last[0]), "point")
+  expect words.starts_with(match names {
+    [name] => "{name}, at the bottom on {total},"
+    [_, _] | [_, _, _] => "{names.join(" and ")} share last place on {total},"
+    else => "{names[..3].join(" and ")} and {names.size - 3} more share last place on {total},"
+  })
+}
+
 fn check_report(played: Tournament) {
   story = paragraphs(played)
   check_the_title(played, story[0])
   check_the_closest_match(played, story[1])
   check_the_falls(played, story[2])
   check_the_pitch(played, story[3])
-
-  last = played.standings[played.field.size - 1]
-  expect story.size == if last.rank == 1 { 4 } else { 5 }
-  if last.rank > 1 {
-    name = played.field[last.entrant].name
-    expect story[4].starts_with("{name}, at the bottom on {counted(score(last), "point")},")
-  }
+  check_last_place(played, story[4..])
 }
 
 test "every name and figure in the report is the matches', for each sample" {
@@ -232,6 +244,12 @@ type Picks = List<u8> where 2 <= it.size <= 5
 
 test "every name and figure in the report is the matches', for a larger field" (picks: Picks) {
   check_report(samples.field_of(picks.map(pick => Size(pick))))
+}
+
+type TiedPicks = List<u8> where 2 <= it.size <= 7
+
+test "the report is right about a field with many ties" (picks: TiedPicks) {
+  check_report(samples.field_of(picks.map(pick => Size(pick % 3))))
 }
 
 test "the story says whom it follows" {
