@@ -42,8 +42,9 @@ None.
   then the first that was played.
 - Only the match that would be replayed without `--follow` is called the day's closest, even if
   another ties with it.
-- Lizards that are level on points and heat difference share a rank, or the title. The page names
-  those who share the title, or the first three in the standings and how many more.
+- Lizards that are level on points and heat difference share a rank. The page names those who share
+  the title or last place, or the first three in the standings and how many more. There's no last
+  place if everyone shares the title.
 - The story says so when one lizard had every fall.
 - From a stance that isn't a diagonal, `swap diagonals` plants the far front and near back feet.
 - The apostrophe in `stand in the other's shade` is `'` or `’`. Clauses are worded as they were

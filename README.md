@@ -201,5 +201,5 @@ Only tested:
 - Exit codes, warnings, that the page arrives whole wherever it's sent, and which files it may replace.
 
 The tests also keep the FLOP! and DIVE! boxes inside the photograph, and the clauses below its picture.
-Nothing else checks how the page looks, such as where things are placed or whether they can be read.
-It has only been viewed in Chromium.
+Nothing else checks how the rest of the page looks, such as where things are placed or whether they can
+be read. It has only been viewed in Chromium.

@@ -10,15 +10,20 @@ fn champions(played: Tournament) -> List<Standing> { played.standings.filter(row
 
 fn points(row: Standing) -> Text { row.points().with_noun("point", "points") }
 
-const max_named_champions = 3
+const max_named = 3
 
-// Names the lizards that the first champion shares the title with. Commas won't do, since a browser
-// would swap two right-to-left names that had no English word between them.
+// Returns the names of the first few lizards that share a place, and how many more there are. Join
+// them with "and", since a browser would swap two right-to-left names that had just a comma
+// between.
+fn roll_call(played: Tournament, level: [Standing]) -> List<Text> {
+  var names = level.first_items(max_named).map(row => Text(played.name(row.entrant)))
+  if level.size > max_named { names.push("{level.size - max_named} more") }
+  names
+}
+
+// Names the lizards that the first champion shares the title with.
 fn fellow_champions(played: Tournament) -> Text {
-  top = champions(played)
-  named = top.first_items(max_named_champions)
-  names = named[1..].map(row => played.name(row.entrant)).join(" and ")
-  if top.size > named.size { "{names} and {top.size - named.size} more" } else { names }
+  roll_call(played, champions(played))[1..].join(" and ")
 }
 
 pub fn headline(played: Tournament) -> Text {
@@ -151,6 +156,11 @@ fn on_the_pitch(played: Tournament) -> Text {
 fn on_last_place(played: Tournament) -> Text? {
   last = played.standings[played.standings.size - 1]
   if last.rank == 1 { return none }
+  bottom = played.standings.filter(row => row.rank == last.rank)
+  if bottom.size > 1 {
+    return "{roll_call(played, bottom).join(" and ")} share last place on {points(last)}, and were not available for comment, or visible."
+  }
+
   "{played.name(last.entrant)}, at the bottom on {points(last)}, was not available for comment, or visible."
 }
 
