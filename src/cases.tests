@@ -723,3 +723,94 @@ pub const phrases: List<Case> = [
       """,
   },
 ]
+
+// These are run beside an empty duel.svg, and a fan.txt that enters nobody.
+pub const faults: List<Case> = [
+  Case {
+    arguments: "--no-roster mine.txt -o duel.svg",
+    form: """
+      אבי כהן הגדול: lean if touching; step closer; lift the hottest
+      محمد بن علي: step aside if leaned on and heat above 43; lean if touching; step closer; lift the hottest
+
+      """,
+    printed: """
+         Lizard         P  W  D  L  Pts  Heat diff  Falls  Betrayals
+      1  محمد بن علي    2  2  0  0    4     +4.42°      0          2
+      2  אבי כהן הגדול  2  0  0  2    0     -4.42°      2          0
+
+      Open duel.svg in a browser for the replay.
+
+      """,
+  },
+  Case {
+    arguments: "mine.txt -o duel.svg",
+    form: """
+      Sir Reginald Featherstonehaugh the Third: hold
+
+      """,
+    printed: """
+         Lizard                                     P   W  D   L  Pts  Heat diff  Falls  Betrayals
+      1  Brutus                                    16  11  0   5   22    +15.41°      6          3
+      2  Two-Step Tessa                            16  11  0   5   22    +14.88°      0          0
+      3  Hotfoot Harris                            16  11  0   5   22    +14.10°      0          0
+      4  Slippery Sid                              16   9  0   7   18    +20.51°      0         14
+      5  Old Grudge                                16   9  0   7   18    +19.00°      3          0
+      6  Fair Play Freda                           16   9  0   7   18    +11.51°      1          0
+      7  Trusting Tom                              16   8  0   8   16    +10.89°      7          0
+      8  Parasol Pete                              16   4  0  12    8    -24.59°      0          0
+      9  Sir Reginald Featherstonehaugh the Third  16   0  0  16    0    -81.71°      0          0
+
+      Open duel.svg in a browser for the replay.
+
+      """,
+  },
+  Case {
+    arguments: "fan.txt mine.txt",
+    form: """
+      # My own
+      Gus: lean if leaned on; step closer; swap diagonals
+
+      """,
+    printed: """
+         Lizard            P   W  D   L  Pts  Heat diff  Falls  Betrayals
+      1  Brutus           16  11  0   5   22    +12.01°      6          3
+      2  Two-Step Tessa   16  10  0   6   20     +3.21°      0          0
+      3  Hotfoot Harris   16  10  0   6   20     +3.07°      0          0
+      4  Old Grudge       16   9  0   7   18    +15.60°      3          0
+      5  Slippery Sid     16   8  0   8   16    +10.57°      0         14
+      6  Trusting Tom     16   8  0   8   16     +7.49°      7          0
+      7  Fair Play Freda  16   8  0   8   16     +0.77°      1          0
+      8  Gus              16   5  0  11   10    -20.33°      0          0
+      9  Parasol Pete     16   3  0  13    6    -32.39°      0          0
+
+      Open sports-page.svg in a browser for the replay.
+
+      """,
+  },
+  Case {
+    arguments: "mine.txt",
+    form: """
+      A: hold
+      B: plant all
+      C: stay
+
+      """,
+    printed: """
+         Lizard            P   W  D   L  Pts  Heat diff  Falls  Betrayals
+      1  Two-Step Tessa   20  15  0   5   30    +37.38°      0          0
+      2  Brutus           20  15  0   5   30    +36.89°      6          3
+      3  Hotfoot Harris   20  15  0   5   30    +36.50°      0          0
+      4  Old Grudge       20  13  0   7   26    +40.48°      3          0
+      5  Slippery Sid     20  13  0   7   26    +38.67°      0         14
+      6  Fair Play Freda  20  13  0   7   26    +32.99°      1          0
+      7  Trusting Tom     20  12  0   8   24    +32.37°      7          0
+      8  Parasol Pete     20   8  0  12   16    -10.15°      0          0
+      9  A                20   2  0  18    4    -81.71°      0          0
+      9  B                20   2  0  18    4    -81.71°      0          0
+      9  C                20   2  0  18    4    -81.71°      0          0
+
+      Open sports-page.svg in a browser for the replay.
+
+      """,
+  },
+]

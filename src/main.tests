@@ -246,6 +246,18 @@ test "the brief's own phrases play as in the owner's examples" with scenarios {
   })
 }
 
+test "awkward names and forms give the standings in the owner's examples" with scenarios {
+  example = cases.faults[each(0..cases.faults.size)]
+  with_tool(() => {
+    write_file("mine.txt", example.form)
+    write_file("fan.txt", "#1 Fan: swap diagonals\n")
+    write_file("duel.svg", "")
+    stderr = if example.arguments.contains("fan.txt") { warning("fan.txt") } else { Text("") }
+    expect run_command(example.arguments)
+      == CommandResult { exit_code: 0, stdout: example.printed, stderr }
+  })
+}
+
 test "`only unless` is refused, with its line" with scenarios {
   with_tool(() => {
     write_file("mine.txt", "Gus: lean only unless shaded; swap diagonals\n")
