@@ -29,6 +29,9 @@ fn natural_width(text: Str, line: Mark) -> F64 {
   F64(thousandths) * viewer.numbers(line.get("font-size"))[0] / 1000.0
 }
 
+// It can't be seen, and may be on either side of a break in a right-to-left name.
+const direction_mark = "\u{200f}"
+
 // Checks that these lines spell out these names, legibly and within `room`.
 fn check_names(lines: [Mark], names: [Text], room: Int) {
   var at = 0
@@ -36,11 +39,12 @@ fn check_names(lines: [Mark], names: [Text], room: Int) {
     var unprinted = copy name
     while not unprinted.is_empty() {
       line = lines[at]
-      natural = natural_width(line.words(), line)
+      words = line.words().trim_prefix(direction_mark).trim_suffix(direction_mark)
+      natural = natural_width(words, line)
       drawn = line.get("textlength").to_float() else natural
       expect drawn <= F64(room) and drawn >= natural * 2.0 / 3.0
 
-      rest = unprinted.strip_prefix(line.words()) else panic("{line.words()} isn't next in {name}")
+      rest = unprinted.strip_prefix(words) else panic("{words} isn't next in {name}")
       unprinted = Text(rest.trim_start())
       at += 1
     }
@@ -64,15 +68,8 @@ fn check_rows(lines: [Mark], table: Column) {
   expect lowest + 4.0 <= F64(table.height)
 }
 
-type FieldSize = Int where 2 <= it <= 12
-type Repeats = Int where 1 <= it <= 12
-
-test "every name in the tables is whole, in its own room and at two thirds of its width or more" (
-  picks: List<u8>,
-  repeats: Repeats,
-  count: FieldSize,
-) {
-  letters = picks.first_items(20).map(pick => measured[Int(pick) % measured.size].0).join("")
+// Checks both tables for a field of short names, and long ones that repeat these letters.
+fn check_tables(letters: Str, repeats: Int, count: Size) {
   played = field_named(List.filled_by(count, index => {
     "J{"1".repeat(index)} {letters.repeat(index % 3 * repeats)}"
   }))
@@ -95,3 +92,17 @@ test "every name in the tables is whole, in its own room and at two thirds of it
   check_names(row_names, if count > 10 { names + names } else { names }, 158)
   check_rows(grid_lines, grid)
 }
+
+type FieldSize = Int where 2 <= it <= 12
+type Repeats = Int where 1 <= it <= 12
+
+test "every name in the tables is whole, in its own room and at two thirds of its width or more" (
+  picks: List<u8>,
+  repeats: Repeats,
+  count: FieldSize,
+) {
+  letters = picks.first_items(20).map(pick => measured[Int(pick) % measured.size].0).join("")
+  check_tables(letters, repeats, count)
+}
+
+test "a Hebrew name that's broken beside a dash is whole" { check_tables("ש—", 4, 3) }
