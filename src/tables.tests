@@ -106,3 +106,7 @@ test "every name in the tables is whole, in its own room and at two thirds of it
 }
 
 test "a Hebrew name that's broken beside a dash is whole" { check_tables("ש—", 4, 3) }
+
+test "the widest Cyrillic letters keep two thirds of their width" {
+  check_tables(each("шЮ", "ш", "Ю"), 10, 8)
+}

@@ -32,6 +32,8 @@ fn char_width(c: Char) -> Int {
     'M' | 'W' | '@' | '%' | '—' => 915
     'A'..='Z' => 710
     ' '..='~' => 500
+    'ш' | 'щ' => 770
+    'Ш' | 'Щ' | 'Ю' => 1010
     '\u{633}'..='\u{638}' => 850  // These are the widest Arabic letters, seen to zah.
     '\u{fe0f}' => 560             // This turns the sign before it into an emoji.
     else => unicode.char_width(c) * if unicode.is_upper(c) { 750 } else { 560 }
@@ -133,10 +135,13 @@ fn widest_char_width(c: Char) -> Int {
 
     // The rest of the Latin alphabet, and then Cyrillic and Greek.
     'æ' | 'œ' | 'ď' | 'ŉ' | 'ŵ' => 750
-    'ß'..='ž' | 'ạ'..='ỹ' if unicode.is_lower(c) => 600
-    'ж' | 'м' | 'ф' | 'ш' | 'щ' | 'ы' | 'ю' | 'φ' | 'ψ' | 'ω' | 'ώ' => 840
+    'ß'..='ž' if unicode.is_lower(c) => 600
+    'ạ'..='ỹ' if unicode.is_lower(c) => 634
+    'ш' | 'щ' => 844
+    'ж' | 'м' | 'ф' | 'ы' | 'ю' | 'φ' | 'ψ' | 'ω' | 'ώ' => 781
     'а'..='я' | 'ά'..='ώ' => 590
-    'Ж' | 'М' | 'Ф' | 'Ш' | 'Щ' | 'Ы' | 'Ю' | 'Μ' | 'Φ' | 'Ψ' => 1125
+    'Ш' | 'Щ' | 'Ю' => 1126
+    'Ж' | 'М' | 'Ф' | 'Ы' | 'Μ' | 'Φ' | 'Ψ' => 989
     'А'..='Я' | 'Α'..='Ω' => 801
 
     // Hebrew, and then Arabic as it's written inside a word: alef, beh, teh, theh, lam, noon and
