@@ -30,10 +30,12 @@ Play starts at ten, with each lizard two steps back from the crest on its own si
 both choose at once how to move and which feet to lift.
 
 - Planted feet heat up and lifted feet cool. A match ends when a toe reaches 45°, or at noon, and
-  the lizard with the hotter toe dives first. The difference between them is the margin.
+  the lizard with the hotter toe dives first, so a winner can end above 45° too. The difference
+  between them is the margin.
+- A foot cools the sand under it, so fresh sand is hotter than one's own footprints.
 - Alone, a lizard needs a diagonal pair of feet. When both are at the crest, either can lean on the
   other and stand on one foot. If the other steps aside or falls, the leaner topples.
-- A fall means three minutes with all four feet on the sand.
+- A fall doesn't lose the match, but it means three minutes with all four feet on the sand.
 - The west side is cooler, and the east lizard's shadow reaches it until the sun gets too high.
 - A win is worth two points and a dead heat one. Margins won less margins lost settle ties.
 
@@ -196,7 +198,8 @@ Only tested:
   alphabets.
 - That the words of right-to-left names in the story are apart and in order, and that a name in the
   tables is whole and keeps two thirds of its width. A script measures random names in Chromium, and is
-  skipped where that isn't installed. A name made of unusually wide signs, such as `‱`, or a page
+  skipped where that isn't installed. Widths are estimated for Times, and on the wide side, so a name
+  that would only just fit may be broken. A name made of unusually wide signs, such as `‱`, or a page
   that's set in a wider font than Times, can be squeezed further.
 - Exit codes, warnings, that the page arrives whole wherever it's sent, and which files it may replace.
 
