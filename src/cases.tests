@@ -1,9 +1,140 @@
-// The owner's examples, each with all that the command prints.
+// The owner's examples, to the letter, by what they're about. main.tests runs them all.
 
-// `form` is saved as mine.txt.
-pub data Case { arguments: Text, form: Text = "", printed: Text }
+pub data Case {
+  arguments: Text,
+  // What's in mine.txt before the run, and the name and contents of each other file.
+  form: Text = "",
+  other_files: List<(Text, Text)> = [],
+  exit_code: Int = 0,
+  stdout: Text = "",
+  stderr: Text = "",
+  // Where the page is saved, if the run succeeds.
+  page: Text = "sports-page.svg",
+}
 
-pub const followed: List<Case> = [
+pub const all: List<Case> = entering + following
+
+// The standings, for the lizards that forms enter.
+const entering: List<Case> = [
+  Case {
+    arguments: "mine.txt",
+    form: """
+      Fred: lean back only if leaned on; step closer; lift the hottest
+
+      """,
+    stdout: """
+         Lizard            P   W  D   L  Pts  Heat diff  Falls  Betrayals
+      1  Brutus           16  10  0   6   20     +5.55°      6          4
+      2  Two-Step Tessa   16  10  0   6   20     +3.62°      0          0
+      3  Hotfoot Harris   16  10  0   6   20     +2.66°      0          0
+      4  Slippery Sid     16   8  0   8   16    +10.57°      0         14
+      5  Old Grudge       16   8  0   8   16     +8.28°      3          0
+      6  Fair Play Freda  16   8  0   8   16     +0.77°      1          0
+      6  Fred             16   8  0   8   16     +0.77°      1          0
+      8  Trusting Tom     16   7  0   9   14     +0.17°      7          0
+      9  Parasol Pete     16   3  0  13    6    -32.39°      0          0
+
+      Open sports-page.svg in a browser for the replay.
+
+      """,
+  },
+  Case {
+    arguments: "fan.txt mine.txt",
+    form: """
+      # My own
+      Gus: lean if leaned on; step closer; swap diagonals
+
+      """,
+    other_files: [("fan.txt", "#1 Fan: swap diagonals\n")],
+    stdout: """
+         Lizard            P   W  D   L  Pts  Heat diff  Falls  Betrayals
+      1  Brutus           16  11  0   5   22    +12.01°      6          3
+      2  Two-Step Tessa   16  10  0   6   20     +3.21°      0          0
+      3  Hotfoot Harris   16  10  0   6   20     +3.07°      0          0
+      4  Old Grudge       16   9  0   7   18    +15.60°      3          0
+      5  Slippery Sid     16   8  0   8   16    +10.57°      0         14
+      6  Trusting Tom     16   8  0   8   16     +7.49°      7          0
+      7  Fair Play Freda  16   8  0   8   16     +0.77°      1          0
+      8  Gus              16   5  0  11   10    -20.33°      0          0
+      9  Parasol Pete     16   3  0  13    6    -32.39°      0          0
+
+      Open sports-page.svg in a browser for the replay.
+
+      """,
+    stderr: "noon-dune: fan.txt enters no lizard; lines that begin with # are skipped\n",
+  },
+  Case {
+    arguments: "mine.txt",
+    form: """
+      A: hold
+      B: plant all
+      C: stay
+
+      """,
+    stdout: """
+         Lizard            P   W  D   L  Pts  Heat diff  Falls  Betrayals
+      1  Two-Step Tessa   20  15  0   5   30    +37.38°      0          0
+      2  Brutus           20  15  0   5   30    +36.89°      6          3
+      3  Hotfoot Harris   20  15  0   5   30    +36.50°      0          0
+      4  Old Grudge       20  13  0   7   26    +40.48°      3          0
+      5  Slippery Sid     20  13  0   7   26    +38.67°      0         14
+      6  Fair Play Freda  20  13  0   7   26    +32.99°      1          0
+      7  Trusting Tom     20  12  0   8   24    +32.37°      7          0
+      8  Parasol Pete     20   8  0  12   16    -10.15°      0          0
+      9  A                20   2  0  18    4    -81.71°      0          0
+      9  B                20   2  0  18    4    -81.71°      0          0
+      9  C                20   2  0  18    4    -81.71°      0          0
+
+      Open sports-page.svg in a browser for the replay.
+
+      """,
+  },
+  Case {
+    arguments: "mine.txt -o duel.svg",
+    form: """
+      Sir Reginald Featherstonehaugh the Third: hold
+
+      """,
+    other_files: [("duel.svg", "")],
+    stdout: """
+         Lizard                                     P   W  D   L  Pts  Heat diff  Falls  Betrayals
+      1  Brutus                                    16  11  0   5   22    +15.41°      6          3
+      2  Two-Step Tessa                            16  11  0   5   22    +14.88°      0          0
+      3  Hotfoot Harris                            16  11  0   5   22    +14.10°      0          0
+      4  Slippery Sid                              16   9  0   7   18    +20.51°      0         14
+      5  Old Grudge                                16   9  0   7   18    +19.00°      3          0
+      6  Fair Play Freda                           16   9  0   7   18    +11.51°      1          0
+      7  Trusting Tom                              16   8  0   8   16    +10.89°      7          0
+      8  Parasol Pete                              16   4  0  12    8    -24.59°      0          0
+      9  Sir Reginald Featherstonehaugh the Third  16   0  0  16    0    -81.71°      0          0
+
+      Open duel.svg in a browser for the replay.
+
+      """,
+    page: "duel.svg",
+  },
+  Case {
+    arguments: "--no-roster mine.txt -o duel.svg",
+    form: """
+      אבי כהן הגדול: lean if touching; step closer; lift the hottest
+      محمد بن علي: step aside if leaned on and heat above 43; lean if touching; step closer; lift the hottest
+
+      """,
+    other_files: [("duel.svg", "")],
+    stdout: """
+         Lizard         P  W  D  L  Pts  Heat diff  Falls  Betrayals
+      1  محمد بن علي    2  2  0  0    4     +4.42°      0          2
+      2  אבי כהן הגדול  2  0  0  2    0     -4.42°      2          0
+
+      Open duel.svg in a browser for the replay.
+
+      """,
+    page: "duel.svg",
+  },
+]
+
+// The tables about a followed lizard.
+const following: List<Case> = [
   Case {
     arguments: "mine.txt --no-roster --follow Still",
     form: """
@@ -11,7 +142,7 @@ pub const followed: List<Case> = [
       Shy: step aside
 
       """,
-    printed: """
+    stdout: """
          Lizard  P  W  D  L  Pts  Heat diff  Falls  Betrayals
       1  Shy     2  1  1  0    3     +0.15°      0          0
       2  Still   2  0  1  1    1     -0.15°      0          0
@@ -53,7 +184,7 @@ pub const followed: List<Case> = [
       Rock: step closer; plant all
 
       """,
-    printed: """
+    stdout: """
          Lizard  P  W  D  L  Pts  Heat diff  Falls  Betrayals
       1  Sly     4  4  0  0    8    +20.37°      0          6
       2  Ida     4  2  0  2    4     +6.09°      6          0
@@ -90,6 +221,7 @@ pub const followed: List<Case> = [
       Open duel.svg in a browser for the replay.
 
       """,
+    page: "duel.svg",
   },
   Case {
     arguments: "mine.txt --no-roster --follow Wobble --side east",
@@ -99,7 +231,7 @@ pub const followed: List<Case> = [
       Wobble: Lift  the hottest 3 if heat above 36;; step aside if falls above 0; swap diagonals; swap diagonals if held above 0
 
       """,
-    printed: """
+    stdout: """
          Lizard  P  W  D  L  Pts  Heat diff  Falls  Betrayals
       1  Ann     4  4  0  0    8    +23.80°      0          0
       2  Bob     4  2  0  2    4     -9.20°      0          0
@@ -141,7 +273,7 @@ pub const followed: List<Case> = [
       Gus: lean if leaned on; step closer; swap diagonals
 
       """,
-    printed: """
+    stdout: """
          Lizard            P   W  D   L  Pts  Heat diff  Falls  Betrayals
       1  Brutus           16  11  0   5   22    +12.01°      6          3
       2  Two-Step Tessa   16  10  0   6   20     +3.21°      0          0
@@ -252,7 +384,7 @@ pub const followed: List<Case> = [
   },
   Case {
     arguments: "--follow 'trusting  TOM' --against brutus --side east",
-    printed: """
+    stdout: """
          Lizard            P  W  D   L  Pts  Heat diff  Falls  Betrayals
       1  Brutus           14  9  0   5   18     +4.67°      6          3
       2  Two-Step Tessa   14  9  0   5   18     +3.63°      0          0
@@ -397,9 +529,6 @@ pub const followed: List<Case> = [
 
       """,
   },
-]
-
-pub const phrases: List<Case> = [
   Case {
     arguments: "mine.txt --no-roster --follow Shady --side west",
     form: """
@@ -407,7 +536,7 @@ pub const phrases: List<Case> = [
       Statue: hold
 
       """,
-    printed: """
+    stdout: """
          Lizard  P  W  D  L  Pts  Heat diff  Falls  Betrayals
       1  Shady   2  2  0  0    4    +11.55°      0          0
       2  Statue  2  0  0  2    0    -11.55°      0          0
@@ -449,7 +578,7 @@ pub const phrases: List<Case> = [
       Statue: hold
 
       """,
-    printed: """
+    stdout: """
          Lizard  P  W  D  L  Pts  Heat diff  Falls  Betrayals
       1  Shady   2  2  0  0    4    +11.55°      0          0
       2  Statue  2  0  0  2    0    -11.55°      0          0
@@ -491,7 +620,7 @@ pub const phrases: List<Case> = [
       Crest: step closer; swap diagonals
 
       """,
-    printed: """
+    stdout: """
          Lizard  P  W  D  L  Pts  Heat diff  Falls  Betrayals
       1  Shady   2  1  0  1    2     +0.91°      0          0
       2  Crest   2  1  0  1    2     -0.91°      0          0
@@ -584,7 +713,7 @@ pub const phrases: List<Case> = [
       Post: swap diagonals if held above 2
 
       """,
-    printed: """
+    stdout: """
          Lizard  P  W  D  L  Pts  Heat diff  Falls  Betrayals
       1  Tardy   2  2  0  0    4     +2.15°      0          0
       2  Post    2  0  0  2    0     -2.15°      0          0
@@ -655,34 +784,12 @@ pub const phrases: List<Case> = [
       """,
   },
   Case {
-    arguments: "mine.txt",
-    form: """
-      Fred: lean back only if leaned on; step closer; lift the hottest
-
-      """,
-    printed: """
-         Lizard            P   W  D   L  Pts  Heat diff  Falls  Betrayals
-      1  Brutus           16  10  0   6   20     +5.55°      6          4
-      2  Two-Step Tessa   16  10  0   6   20     +3.62°      0          0
-      3  Hotfoot Harris   16  10  0   6   20     +2.66°      0          0
-      4  Slippery Sid     16   8  0   8   16    +10.57°      0         14
-      5  Old Grudge       16   8  0   8   16     +8.28°      3          0
-      6  Fair Play Freda  16   8  0   8   16     +0.77°      1          0
-      6  Fred             16   8  0   8   16     +0.77°      1          0
-      8  Trusting Tom     16   7  0   9   14     +0.17°      7          0
-      9  Parasol Pete     16   3  0  13    6    -32.39°      0          0
-
-      Open sports-page.svg in a browser for the replay.
-
-      """,
-  },
-  Case {
     arguments: "mine.txt --follow Ida --against 'Slippery Sid' --side east",
     form: """
       Ida: step closer only if gap above 0; Lean Back; lift the hottest only if held above 0
 
       """,
-    printed: """
+    stdout: """
          Lizard            P   W  D   L  Pts  Heat diff  Falls  Betrayals
       1  Brutus           16  11  0   5   22     +5.87°      6          4
       2  Two-Step Tessa   16  10  0   6   20     +3.62°      0          0
@@ -717,97 +824,6 @@ pub const phrases: List<Case> = [
            8       2         3    1  43.72°  toppled      40.87°  standing
            9    down      down    0  44.65°  toppled      39.88°  standing
           10    down      down    0  45.38°  toppled      39.68°  standing
-
-      Open sports-page.svg in a browser for the replay.
-
-      """,
-  },
-]
-
-// These are run beside an empty duel.svg, and a fan.txt that enters nobody.
-pub const faults: List<Case> = [
-  Case {
-    arguments: "--no-roster mine.txt -o duel.svg",
-    form: """
-      אבי כהן הגדול: lean if touching; step closer; lift the hottest
-      محمد بن علي: step aside if leaned on and heat above 43; lean if touching; step closer; lift the hottest
-
-      """,
-    printed: """
-         Lizard         P  W  D  L  Pts  Heat diff  Falls  Betrayals
-      1  محمد بن علي    2  2  0  0    4     +4.42°      0          2
-      2  אבי כהן הגדול  2  0  0  2    0     -4.42°      2          0
-
-      Open duel.svg in a browser for the replay.
-
-      """,
-  },
-  Case {
-    arguments: "mine.txt -o duel.svg",
-    form: """
-      Sir Reginald Featherstonehaugh the Third: hold
-
-      """,
-    printed: """
-         Lizard                                     P   W  D   L  Pts  Heat diff  Falls  Betrayals
-      1  Brutus                                    16  11  0   5   22    +15.41°      6          3
-      2  Two-Step Tessa                            16  11  0   5   22    +14.88°      0          0
-      3  Hotfoot Harris                            16  11  0   5   22    +14.10°      0          0
-      4  Slippery Sid                              16   9  0   7   18    +20.51°      0         14
-      5  Old Grudge                                16   9  0   7   18    +19.00°      3          0
-      6  Fair Play Freda                           16   9  0   7   18    +11.51°      1          0
-      7  Trusting Tom                              16   8  0   8   16    +10.89°      7          0
-      8  Parasol Pete                              16   4  0  12    8    -24.59°      0          0
-      9  Sir Reginald Featherstonehaugh the Third  16   0  0  16    0    -81.71°      0          0
-
-      Open duel.svg in a browser for the replay.
-
-      """,
-  },
-  Case {
-    arguments: "fan.txt mine.txt",
-    form: """
-      # My own
-      Gus: lean if leaned on; step closer; swap diagonals
-
-      """,
-    printed: """
-         Lizard            P   W  D   L  Pts  Heat diff  Falls  Betrayals
-      1  Brutus           16  11  0   5   22    +12.01°      6          3
-      2  Two-Step Tessa   16  10  0   6   20     +3.21°      0          0
-      3  Hotfoot Harris   16  10  0   6   20     +3.07°      0          0
-      4  Old Grudge       16   9  0   7   18    +15.60°      3          0
-      5  Slippery Sid     16   8  0   8   16    +10.57°      0         14
-      6  Trusting Tom     16   8  0   8   16     +7.49°      7          0
-      7  Fair Play Freda  16   8  0   8   16     +0.77°      1          0
-      8  Gus              16   5  0  11   10    -20.33°      0          0
-      9  Parasol Pete     16   3  0  13    6    -32.39°      0          0
-
-      Open sports-page.svg in a browser for the replay.
-
-      """,
-  },
-  Case {
-    arguments: "mine.txt",
-    form: """
-      A: hold
-      B: plant all
-      C: stay
-
-      """,
-    printed: """
-         Lizard            P   W  D   L  Pts  Heat diff  Falls  Betrayals
-      1  Two-Step Tessa   20  15  0   5   30    +37.38°      0          0
-      2  Brutus           20  15  0   5   30    +36.89°      6          3
-      3  Hotfoot Harris   20  15  0   5   30    +36.50°      0          0
-      4  Old Grudge       20  13  0   7   26    +40.48°      3          0
-      5  Slippery Sid     20  13  0   7   26    +38.67°      0         14
-      6  Fair Play Freda  20  13  0   7   26    +32.99°      1          0
-      7  Trusting Tom     20  12  0   8   24    +32.37°      7          0
-      8  Parasol Pete     20   8  0  12   16    -10.15°      0          0
-      9  A                20   2  0  18    4    -81.71°      0          0
-      9  B                20   2  0  18    4    -81.71°      0          0
-      9  C                20   2  0  18    4    -81.71°      0          0
 
       Open sports-page.svg in a browser for the replay.
 

@@ -17,6 +17,26 @@ fn warning(form: Str) -> Text {
   "noon-dune: {form} enters no lizard; lines that begin with # are skipped\n"
 }
 
+test "each of the owner's examples prints just what it gives, and changes no file but the page"
+    with scenarios {
+  example = cases.all[each(0..cases.all.size)]
+  files = example.other_files + [("mine.txt", example.form)]
+  with_tool(() => {
+    for (name, contents) in files { write_file(name, contents) }
+    expect run_command(example.arguments) == CommandResult {
+      exit_code: example.exit_code,
+      stdout: example.stdout,
+      stderr: example.stderr,
+    }
+
+    is_saved = example.exit_code == 0
+    expect (read_file(example.page) is some(svg) and svg.ends_with("</svg>\n")) == is_saved
+    for (name, contents) in files {
+      if not (is_saved and name == example.page) { expect read_file(name) == contents }
+    }
+  })
+}
+
 test "the house roster plays, with any lizards that are entered" with scenarios {
   with_tool(() => {
     house = run_command("")
@@ -227,34 +247,6 @@ test "the page follows the lizard that's named, whatever the case and spacing" w
     whole = tournament.play(entries.parse("{roster}{duel}"))
     expect run_command("duel {arguments}").stdout.starts_with(standings.as_text(whole))
     expect read_file("sports-page.svg") == page.render(samples.following(whole, view))
-  })
-}
-
-test "a followed lizard's tables are laid out as in the owner's examples" with scenarios {
-  example = cases.followed[each(0..cases.followed.size)]
-  with_tool(() => {
-    write_file("mine.txt", example.form)
-    expect run_command(example.arguments) == CommandResult { exit_code: 0, stdout: example.printed }
-  })
-}
-
-test "the brief's own phrases play as in the owner's examples" with scenarios {
-  example = cases.phrases[each(0..cases.phrases.size)]
-  with_tool(() => {
-    write_file("mine.txt", example.form)
-    expect run_command(example.arguments) == CommandResult { exit_code: 0, stdout: example.printed }
-  })
-}
-
-test "awkward names and forms give the standings in the owner's examples" with scenarios {
-  example = cases.faults[each(0..cases.faults.size)]
-  with_tool(() => {
-    write_file("mine.txt", example.form)
-    write_file("fan.txt", "#1 Fan: swap diagonals\n")
-    write_file("duel.svg", "")
-    stderr = if example.arguments.contains("fan.txt") { warning("fan.txt") } else { Text("") }
-    expect run_command(example.arguments)
-      == CommandResult { exit_code: 0, stdout: example.printed, stderr }
   })
 }
 
