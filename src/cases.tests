@@ -12,10 +12,27 @@ pub data Case {
   page: Text = "sports-page.svg",
 }
 
-pub const all: List<Case> = entering + following
+pub const all: List<Case> = entering + saving + following
 
-// The standings, for the lizards that forms enter.
+// The standings for the lizards that forms enter, and the complaints about forms that are wrong.
 const entering: List<Case> = [
+  Case {
+    arguments: "",
+    stdout: """
+         Lizard            P  W  D   L  Pts  Heat diff  Falls  Betrayals
+      1  Brutus           14  9  0   5   18     +4.67°      6          3
+      2  Two-Step Tessa   14  9  0   5   18     +3.63°      0          0
+      3  Hotfoot Harris   14  9  0   5   18     +2.90°      0          0
+      4  Slippery Sid     14  7  0   7   14    +11.43°      0         14
+      5  Old Grudge       14  7  0   7   14     +8.26°      3          0
+      6  Fair Play Freda  14  7  0   7   14     +0.77°      1          0
+      7  Trusting Tom     14  6  0   8   12     +0.15°      7          0
+      8  Parasol Pete     14  2  0  12    4    -31.81°      0          0
+
+      Open sports-page.svg in a browser for the replay.
+
+      """,
+  },
   Case {
     arguments: "mine.txt",
     form: """
@@ -130,6 +147,56 @@ const entering: List<Case> = [
 
       """,
     page: "duel.svg",
+  },
+  Case {
+    arguments: "one.txt two.txt",
+    other_files: [("one.txt", "Gus: hold\n"), ("two.txt", "Ida: stay\nGUS: lean\n")],
+    exit_code: 1,
+    stderr: "noon-dune: two.txt:2: GUS is already entered\n",
+  },
+  Case {
+    arguments: "missing.txt",
+    exit_code: 2,
+    stderr: "noon-dune: \"missing.txt\": no such file or folder\n",
+  },
+]
+
+// Which files the page may replace, and where it can't be saved.
+const saving: List<Case> = [
+  Case {
+    arguments: "--no-roster mine.txt -o old.svg",
+    form: """
+      A: hold if sun above 67; swap diagonals if held above 1
+      B: hold if sun above 67; swap diagonals if held above 0
+
+      """,
+    other_files: [("old.svg", "<svg/>\n")],
+    stdout: """
+         Lizard  P  W  D  L  Pts  Heat diff  Falls  Betrayals
+      1  B       2  1  1  0    3     +0.65°      0          0
+      2  A       2  0  1  1    1     -0.65°      0          0
+
+      Open old.svg in a browser for the replay.
+
+      """,
+    page: "old.svg",
+  },
+  Case {
+    arguments: "-o drawing.svg",
+    other_files: [("drawing.svg", "<?xml version='1.0'?><svg/>\n")],
+    exit_code: 2,
+    stderr: "noon-dune: the page would overwrite drawing.svg\n",
+  },
+  Case {
+    arguments: "-o odd.svg",
+    other_files: [("odd.svg", "<svg\nGus: hold\n")],
+    exit_code: 2,
+    stderr: "noon-dune: the page would overwrite odd.svg\n",
+  },
+  Case {
+    arguments: "-o nowhere/page.svg",
+    exit_code: 3,
+    stderr: "noon-dune: the page wasn't saved: \"nowhere/page.svg\": no such file or folder\n",
   },
 ]
 
@@ -824,6 +891,43 @@ const following: List<Case> = [
            8       2         3    1  43.72°  toppled      40.87°  standing
            9    down      down    0  44.65°  toppled      39.88°  standing
           10    down      down    0  45.38°  toppled      39.68°  standing
+
+      Open sports-page.svg in a browser for the replay.
+
+      """,
+  },
+  Case {
+    arguments: "mine.txt --no-roster --follow Nosy --side east",
+    form: "\u{feff}# Mine\r\n\r\nNosy: step aside if rival down and rival falls below 2; step closer unless gap below 1 and not leaning; lift near front and far back if rival lifts above 2; swap diagonals\r\nClumsy: lift the hottest 4 if heat above 35; lean if touching; step closer; lift the hottest\r\n",
+    stdout: """
+         Lizard  P  W  D  L  Pts  Heat diff  Falls  Betrayals
+      1  Nosy    2  2  0  0    4    +11.46°      0          0
+      2  Clumsy  2  0  0  2    0    -11.46°      5          0
+
+      Rival   Side  Result  Margin  Minutes  Falls  Betrayed
+      Clumsy  east  won      4.68°       10      0         0
+
+         Clause                                               Obeyed  Overruled  Falls
+      1  step aside if rival down and rival falls below 2          3          0      0
+      2  step closer unless gap below 1 and not leaning            5          2      0
+      3  lift near front and far back if rival lifts above 2       1          0      0
+      4  swap diagonals                                            9          1      0
+         no motion                                                 2          0      0
+         no footwork                                               0          0      0
+         down                                                      0          0      0
+
+      Replay: Nosy on the east side, against Clumsy
+      Minute  Motion  Footwork  Gap     Toe  State      Rival toe  Rival state
+           1       2         4    2  33.01°  standing      32.91°  standing
+           2       2         4    0  32.98°  standing      32.87°  standing
+           3       -         4    0  35.97°  leaned on     35.67°  leaning
+           4       -         3    0  37.89°  standing      38.43°  toppled
+           5       1         4    1  37.17°  standing      40.45°  toppled
+           6       1         4    2  39.14°  standing      41.96°  toppled
+           7       1         4    3  38.30°  standing      43.10°  toppled
+           8       2         4    2  39.91°  standing      43.98°  toppled
+           9       2         4    1  39.00°  standing      44.66°  toppled
+          10       2         4    0  40.52°  standing      45.20°  toppled
 
       Open sports-page.svg in a browser for the replay.
 
