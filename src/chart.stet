@@ -3,10 +3,11 @@ import markup
 import ./bout { Frame }
 import ./film { Film, through_dive }
 import ./incidents
+import ./layout { Column }
 import ./sand { Side }
 import ./toes
 import ./tournament { Tournament }
-import ./typeset { Column, Font, ink, red }
+import ./typeset { Font, ink, red }
 
 const left = 34
 const plot_top = 24

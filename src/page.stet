@@ -1,12 +1,13 @@
 // Lays out the sports page, as one SVG picture.
 import markup
 import ./bout
+import ./layout { Column }
 import ./photograph
 import ./report
 import ./tables
 import ./toes
 import ./tournament { Tournament }
-import ./typeset { Column, Font, ink, paper }
+import ./typeset { Font, ink, paper }
 
 const margin = 40
 const text_width = 1120

@@ -7,12 +7,13 @@ import ./conduct { Obeyed }
 import ./film { Film, through_dive }
 import ./halftone { zoom }
 import ./incidents
+import ./layout { Column }
 import ./portrait
 import ./rule { Kind }
 import ./sand { Side }
 import ./toes
 import ./tournament { Tournament, View }
-import ./typeset { Column, Face, Font, ink, paper, red }
+import ./typeset { Face, Font, ink, paper, red }
 
 pub const width = 2 * halftone.half_width * zoom
 const height = (halftone.top - halftone.bottom) * zoom

@@ -1,8 +1,9 @@
 // The two tables at the foot of the page.
+import ./layout { Column }
 import ./standings
 import ./toes
 import ./tournament { Result, Tournament }
-import ./typeset { Anchor, Column, Font }
+import ./typeset { Anchor, Font }
 
 const heading = Font { size: 13, face: :bold }
 const small_print = Font { size: 14, face: :italic }

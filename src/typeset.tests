@@ -29,6 +29,11 @@ test "no line is wider than its room, in any alphabet" (
   expect drawn_width(line, natural) <= F64(room)
 }
 
+test "a word that's too wide is squeezed, and markup in it is escaped" {
+  line = Font { size: 16 }.line("<script>Maximilian", 0, 0, 50)
+  expect line.text().contains("textLength='50'") and line.text().contains("&lt;script")
+}
+
 test "a line with room to spare isn't stretched to fill it" {
   font = Font { size: 20 }
   expect drawn_width(font.line("1234", 0, 0, 200), 41.0) == 41.0
