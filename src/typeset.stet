@@ -2,6 +2,8 @@
 import markup
 import unicode
 import unicode/wrapping
+import ./alphabets
+import ./direction
 
 pub const paper: Literal = "#f4ecd8"
 pub const ink: Literal = "#1c1813"
@@ -34,8 +36,8 @@ fn char_width(c: Char) -> Int {
     ' '..='~' => 500
     'ш' | 'щ' => 770
     'Ш' | 'Щ' | 'Ю' => 1010
-    '\u{633}'..='\u{638}' => 850  // These are the widest Arabic letters, seen to zah.
-    '\u{fe0f}' => 560             // This turns the sign before it into an emoji.
+    _ if alphabets.is_wide_arabic_letter(c) => 850
+    '\u{fe0f}' => 560  // This turns the sign before it into an emoji.
     else => unicode.char_width(c) * if unicode.is_upper(c) { 750 } else { 560 }
   }
 }
@@ -63,20 +65,10 @@ fn Font.text_element(self, content: Html, x: Int, y: Int, anchor: Anchor, length
   "<text x='{x}' y='{y}' font-size='{@size}' font-weight='{@face.weight}' font-style='{@face.style}' fill='{@color}' text-anchor='{anchor.name}' textLength='{length}' lengthAdjust='{fit}'>{content}</text>\n"
 }
 
-// It's invisible, and a browser takes it for a letter that's written from the right.
-const right_to_left_mark = '\u{200f}'
-
-// The ranges are those that Unicode keeps for Hebrew, Arabic and other such alphabets.
-fn is_right_to_left(c: Char) -> Bool {
-  c == right_to_left_mark
-    or c is '\u{590}'..='\u{8ff}' | '\u{fb1d}'..='\u{fdff}' | '\u{fe70}'..='\u{fefc}'
-    or c is '\u{10800}'..='\u{10fff}' | '\u{1e800}'..='\u{1efff}'
-}
-
 // The spaces take up the slack, and `textLength` corrects whatever the estimate got wrong.
 pub fn Font.justified(self, text: Str, y: Int, room: Int) -> Html {
   // `dx` moves a word to the right, and so onto its neighbor if they're written from the right.
-  if text.chars.any(c => is_right_to_left(c)) { return @line(text, 0, y, room) }
+  if text.chars.any(c => direction.is_right_to_left(c)) { return @line(text, 0, y, room) }
 
   gaps = text.count(" ")
   slack = F64(room) - @width(text)
@@ -91,28 +83,8 @@ pub fn Font.justified(self, text: Str, y: Int, room: Int) -> Html {
   @text_element("{words}", 0, y, :start, room)
 }
 
-fn has_direction(c: Char) -> Bool { unicode.is_letter(c) or c == right_to_left_mark }
-
-// A browser orders each row by itself, so a number or a dash that's beside a break in a
-// right-to-left name would go to the wrong end. A mark stands in for the letter across the break.
-fn keep_direction(take rows: List<Text>) -> List<Text> {
-  for index in 1..rows.size {
-    (above, below) = (rows[index - 1].char_list(), rows[index].char_list())
-    last_letter = above.last_where(c => has_direction(c)) else continue
-    if not is_right_to_left(last_letter) { continue }
-    if below is [first, ..] and not has_direction(first) {
-      rows[index] = "{right_to_left_mark}{rows[index]}"
-    }
-
-    goes_on = below.first_where(c => has_direction(c)) is some(next) and is_right_to_left(next)
-    if goes_on and above.last() != last_letter { rows[index - 1].push_char(right_to_left_mark) }
-  }
-
-  rows
-}
-
 pub fn Font.wrap(self, text: Str, room: Int) -> List<Text> {
-  keep_direction(wrapping.at_spaces(text, F64(room), words => @width(words)))
+  direction.keep_across_breaks(wrapping.at_spaces(text, F64(room), words => @width(words)))
 }
 
 // The most that a character is likely to take in any face, where `char_width` is a fair guess. It's
@@ -144,12 +116,11 @@ fn widest_char_width(c: Char) -> Int {
     'Ж' | 'М' | 'Ф' | 'Ы' | 'Μ' | 'Φ' | 'Ψ' => 989
     'А'..='Я' | 'Α'..='Ω' => 801
 
-    // Hebrew, and then Arabic as it's written inside a word: alef, beh, teh, theh, lam, noon and
-    // yeh, then seen to zah, and then the rest.
-    '\u{5d0}'..='\u{5ea}' => 710
-    '\u{627}' | '\u{628}' | '\u{62a}' | '\u{62b}' | '\u{644}' | '\u{646}' | '\u{64a}' => 340
-    '\u{633}'..='\u{638}' => 950
-    '\u{621}'..='\u{64a}' => 650
+    // Hebrew, and then Arabic as it's written inside a word.
+    _ if alphabets.is_hebrew_letter(c) => 710
+    _ if alphabets.is_narrow_arabic_letter(c) => 340
+    _ if alphabets.is_wide_arabic_letter(c) => 950
+    _ if alphabets.is_arabic_letter(c) => 650
     else => if unicode.char_width(c) == 2 { 1250 } else { char_width(c) * 3 / 2 }
   }
 }
@@ -159,9 +130,8 @@ const arabic_tail = 650
 
 // Whether some text keeps two thirds of its width when it's squeezed into `room`.
 fn Font.fits_legibly(self, text: Str, room: Int) -> Bool {
-  arabic_words = unicode
-    .split_where(text, c => c is not '\u{600}'..='\u{6ff}')
-    .count(word => not word.is_empty())
+  arabic_words =
+    unicode.split_where(text, c => not alphabets.is_arabic(c)).count(word => not word.is_empty())
   widest = text.char_list().sum(c => widest_char_width(c)) + arabic_words * arabic_tail
   2 * widest * @size <= 3 * room * 1000
 }

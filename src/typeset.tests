@@ -40,17 +40,6 @@ test "a line with room to spare isn't stretched to fill it" {
   expect drawn_width(font.line("1234", 0, 0, 60), 41.0) == 40.0
 }
 
-test "a number or a dash stays in its place when a right-to-left name is broken beside it" {
-  (rows, marked) = each(
-    ("אבי|2 הגדול", "אבי|\u{200f}2 הגדול"),
-    ("אבי -|כהן", "אבי -\u{200f}|כהן"),
-    ("אבי|2 3|4 כהן", "אבי|\u{200f}2 3\u{200f}|\u{200f}4 כהן"),
-    ("אבי|כהן,|pictured", "אבי|כהן,|pictured"),
-    ("in minute|84, אבי", "in minute|84, אבי"),
-  )
-  expect keep_direction(rows.split('|').map(row => Text(row))).join("|") == marked
-}
-
 test "a name stays on one line if it can, and a word is broken only if it alone won't fit" {
   (name, lines) = each(
     ("Fair Play Freda II", "Fair Play Freda II"),
