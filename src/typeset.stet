@@ -2,8 +2,8 @@
 import markup
 import unicode
 import unicode/wrapping
-import ./alphabets
 import ./direction
+import ./widths
 
 pub const paper: Literal = "#f4ecd8"
 pub const ink: Literal = "#1c1813"
@@ -20,30 +20,8 @@ pub type Anchor = start | middle | end
 
 pub data Font { size: Int, face: Face = :roman, color: Literal = ink }
 
-// Roughly a character's width in Times, in thousandths of the font's size.
-fn char_width(c: Char) -> Int {
-  match c {
-    ' ' | '.' | ',' | '·' | '′' => 250
-    'i' | 'j' | 'l' | 't' | ':' | ';' | '/' => 278
-    'f' | 'r' | 'I' | '-' | '!' | '(' | ')' | '\'' | '’' => 333
-    's' | 'J' | '°' => 390
-    'a' | 'c' | 'e' | 'z' | '?' | '“' | '”' => 444
-    'F' | 'P' | 'S' | '+' => 556
-    'E' | 'L' | 'T' | 'Z' => 611
-    'm' | 'w' | '&' => 760
-    'M' | 'W' | '@' | '%' | '—' => 915
-    'A'..='Z' => 710
-    ' '..='~' => 500
-    'ш' | 'щ' => 770
-    'Ш' | 'Щ' | 'Ю' => 1010
-    _ if alphabets.is_wide_arabic_letter(c) => 850
-    '\u{fe0f}' => 560  // This turns the sign before it into an emoji.
-    else => unicode.char_width(c) * if unicode.is_upper(c) { 750 } else { 560 }
-  }
-}
-
 pub fn Font.width(self, text: Str) -> F64 {
-  F64(text.char_list().sum(c => char_width(c)) * @size * @face.percent) / 100_000.0
+  F64(widths.estimate(text) * @size * @face.percent) / 100_000.0
 }
 
 pub fn Font.leading(self) -> Int { @size * 5 / 4 }
@@ -87,53 +65,10 @@ pub fn Font.wrap(self, text: Str, room: Int) -> List<Text> {
   direction.keep_across_breaks(wrapping.at_spaces(text, F64(room), words => @width(words)))
 }
 
-// The most that a character is likely to take in any face, where `char_width` is a fair guess. It's
-// at most half as much again, so a line that's set at its estimate keeps two thirds of its width.
-fn widest_char_width(c: Char) -> Int {
-  match c {
-    ' ' | '.' | ',' | '|' => 250
-    'i' | 'l' | '\'' | '/' | '\\' => 278
-    'f' | 'j' | 't' | '!' | '(' | ')' | '-' | ':' | ';' | '[' | ']' | '`' => 333
-    'I' | 's' => 389
-    'c' | 'e' | 'r' | 'z' => 444
-    'b' | 'd' | 'h' | 'k' | 'n' | 'p' | 'q' | 'u' | 'S' | '"' | '~' => 556
-    'F' | 'P' | '+' | '<' | '=' | '>' | '^' => 611
-    'B' | 'E' | 'L' | 'T' | 'Z' => 667
-    'A' | 'C' | 'D' | 'N' | 'R' | 'U' | 'V' | 'X' | 'Y' | 'w' => 722
-    'G' | 'H' | 'K' | 'O' | 'Q' => 778
-    'm' | '&' => 833
-    'M' | 'W' | '@' | '%' => 1000
-    ' '..='~' => 500
-
-    // The rest of the Latin alphabet, and then Cyrillic and Greek.
-    'æ' | 'œ' | 'ď' | 'ŉ' | 'ŵ' => 750
-    'ß'..='ž' if unicode.is_lower(c) => 600
-    'ạ'..='ỹ' if unicode.is_lower(c) => 634
-    'ш' | 'щ' => 844
-    'ж' | 'м' | 'ф' | 'ы' | 'ю' | 'φ' | 'ψ' | 'ω' | 'ώ' => 781
-    'а'..='я' | 'ά'..='ώ' => 590
-    'Ш' | 'Щ' | 'Ю' => 1126
-    'Ж' | 'М' | 'Ф' | 'Ы' | 'Μ' | 'Φ' | 'Ψ' => 989
-    'А'..='Я' | 'Α'..='Ω' => 801
-
-    // Hebrew, and then Arabic as it's written inside a word.
-    _ if alphabets.is_hebrew_letter(c) => 710
-    _ if alphabets.is_narrow_arabic_letter(c) => 340
-    _ if alphabets.is_wide_arabic_letter(c) => 950
-    _ if alphabets.is_arabic_letter(c) => 650
-    else => if unicode.char_width(c) == 2 { 1250 } else { char_width(c) * 3 / 2 }
-  }
-}
-
-// The last letter of an Arabic word can be this much wider, for its tail.
-const arabic_tail = 650
-
-// Whether some text keeps two thirds of its width when it's squeezed into `room`.
+// Whether some text can still be read when it's squeezed into `room`.
 fn Font.fits_legibly(self, text: Str, room: Int) -> Bool {
-  arabic_words =
-    unicode.split_where(text, c => not alphabets.is_arabic(c)).count(word => not word.is_empty())
-  widest = text.char_list().sum(c => widest_char_width(c)) + arabic_words * arabic_tail
-  2 * widest * @size <= 3 * room * 1000
+  // Both are in thousandths of a pixel.
+  widths.is_legible(natural: widths.widest(text) * @size, squeezed: room * 1000)
 }
 
 // Cuts a word into pieces that fit, keeping each letter with its accents if there's room for them.
