@@ -1,5 +1,6 @@
 // The two tables at the foot of the page.
 import ./layout { Column }
+import ./names
 import ./standings
 import ./toes
 import ./tournament { Result, Tournament }
@@ -30,7 +31,7 @@ fn add_stripe(edit column: Column, index: Int, height: Int) {
 type Name { font: Font, room: Int, lines: List<Text> }
 
 fn Name.new(font: Font, name: Str, room: Int) -> Name {
-  Name { font, room, lines: font.wrap_name(name, room) }
+  Name { font, room, lines: names.wrap(font, name, room) }
 }
 
 // How much taller it makes its row.

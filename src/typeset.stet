@@ -1,6 +1,5 @@
 // Sets type in SVG, which has no line breaking of its own. Lengths are in pixels.
 import markup
-import unicode
 import unicode/wrapping
 import ./direction
 import ./widths
@@ -61,42 +60,8 @@ pub fn Font.justified(self, text: Str, y: Int, room: Int) -> Html {
   @text_element("{words}", 0, y, :start, room)
 }
 
+// Breaks text into rows at spaces, and always at a newline. A word that's wider than `room` is left
+// whole, in a row of its own.
 pub fn Font.wrap(self, text: Str, room: Int) -> List<Text> {
   direction.keep_across_breaks(wrapping.at_spaces(text, F64(room), words => @width(words)))
-}
-
-// Whether some text can still be read when it's squeezed into `room`.
-fn Font.fits_legibly(self, text: Str, room: Int) -> Bool {
-  // Both are in thousandths of a pixel.
-  widths.is_legible(natural: widths.widest(text) * @size, squeezed: room * 1000)
-}
-
-// Cuts a word into pieces that fit, keeping each letter with its accents if there's room for them.
-fn Font.break_word(self, word: Str, room: Int) -> List<Text> {
-  var pieces = List<Text>(), filled = 0.0
-  for cluster in unicode.graphemes(word) {
-    is_whole = @fits_legibly(cluster, room)
-    letters: List<Text> = if is_whole { [Text(cluster)] } else { cluster.chars.map(c => "{c}") }
-    for letter in letters {
-      filled += @width(letter)
-      if edit pieces.last() is some(piece) and filled <= F64(room) {
-        piece.add(letter)
-      } else {
-        filled = @width(letter)
-        pieces.push(letter)
-      }
-    }
-  }
-
-  pieces
-}
-
-// Returns the lines of a name, none of which `line` squeezes to less than two thirds of its width.
-pub fn Font.wrap_name(self, name: Str, room: Int) -> List<Text> {
-  if @fits_legibly(name, room) { return [Text(name)] }
-  words = name.split(' ').map(word => {
-    if @fits_legibly(word, room) { Text(word) } else { @break_word(word, room).join("\n") }
-  })
-
-  @wrap(words.join(" "), room)
 }

@@ -39,21 +39,3 @@ test "a line with room to spare isn't stretched to fill it" {
   expect drawn_width(font.line("1234", 0, 0, 200), 41.0) == 41.0
   expect drawn_width(font.line("1234", 0, 0, 60), 41.0) == 40.0
 }
-
-test "a name stays on one line if it can, and a word is broken only if it alone won't fit" {
-  (name, lines) = each(
-    ("Fair Play Freda II", "Fair Play Freda II"),
-    ("Sir Featherstonehaugh II", "Sir|Featherstonehaugh|II"),
-    ("Sir WWWWWWWWWWWWWW II", "Sir|WWWWWW|WWWWWW|WW II"),
-    ("Александрович АЛЕКСАНДР", "Александрович|АЛЕКСАНДР"),
-    ("W\u{301}".repeat(12), "{"W\u{301}".repeat(6)}|{"W\u{301}".repeat(6)}"),
-    ("🦎\u{200d}".repeat(10), "{"🦎\u{200d}".repeat(5)}|{"🦎\u{200d}".repeat(5)}"),
-  )
-  expect Font { size: 13, face: :bold }.wrap_name(name, 87).join("|") == lines
-}
-
-// Chromium sets both of these in less than their room.
-test "a word isn't broken just because its letters are accented or joined up" {
-  word = each("łsłtrneßéeñłéłßñséaßaøéøe", "وتسلصشيينيسيحدييضق")
-  expect Font { size: 16, face: :bold }.wrap_name(word, 170) == [word]
-}
