@@ -72,44 +72,60 @@ fn read_view(options: Options, field: [Entrant]) -> View? {
 
 fn Options.page_name(self) -> Str { @out?.text() else default_page }
 
-// Whether `io.save_or_print` takes a path for a standard stream, which it adds to and never
-// replaces. Comparing files can't tell, since `-o notes >> notes` does replace the notes.
-fn is_standard_stream(path: Path) -> Bool {
-  path.display() is "/dev/stdout" | "/dev/fd/1"
+// Whether `io.save_or_print` would replace the file at a path. It adds to the file instead if the
+// path names a standard stream. Comparing files can't tell, since `-o log >> log` replaces the log
+// and `-o /dev/stdout >> log` doesn't.
+fn would_replace(path: Path) -> Bool {
+  is_stream = path.display() is "/dev/stdout" | "/dev/fd/1"
     or Disk.open(:path(path), :to_stream, :default) is :ok(_)
+  not is_stream
 }
 
 const page_opening = "<svg"
 
-// Whether there's a file at the path that the page has to leave alone.
-fn is_protected(path: Path) -> Bool {
-  stat = io.stat(path) else return false
-
-  // A pipe or a terminal isn't read, since that would wait for somebody to write to it.
-  if stat.kind is not :file { return false }
+fn is_empty_or_a_page(path: Path) -> Bool {
   opening = io.open(path).reader(max_bytes: page_opening.size).read_all()
-  is_replaceable = opening.is_empty() or opening == page_opening.bytes
-  if not is_replaceable and not is_standard_stream(path) { return true }
-  entries.has_entry(io.read(path).utf8_lossy())
+  opening.is_empty() or opening == page_opening.bytes
 }
 
-fn would_overwrite(name: Str) -> Failure {
-  Failure { exit_code: 2, message: "the page would overwrite {name}" }
-}
-
-// Returns whether the page took the place of standard output, which can then hold nothing else.
-fn save_page(options: Options, svg: Str) -> Bool {
-  path: Path = options.out?.path() else "{default_page}"
+// The whole rule for where the page may be written. Returns the name of the file that it would
+// spoil, or none if it can go ahead.
+fn protected_file(options: Options, path: Path) -> Str? {
+  // A form that's given is protected under any of its names, whatever is in it.
   for form in options.forms {
-    if io.is_same_file(form.path(), path) { fail would_overwrite(form.text()) }
+    if io.is_same_file(form.path(), path) { return form.text() }
   }
 
-  if is_protected(path) { fail would_overwrite(options.page_name()) }
+  // A new file, a pipe or a device has nothing to lose, and reading a pipe would wait for a writer.
+  stat = io.stat(path) else return none
+  if stat.kind is not :file { return none }
+
+  // Only an empty file or an old page may be replaced.
+  if not is_empty_or_a_page(path) and would_replace(path) { return options.page_name() }
+
+  // A file with a lizard in it is a form too, even if it begins as a page or would be added to.
+  if entries.has_entry(io.read(path).utf8_lossy()) { return options.page_name() }
+  none
+}
+
+// Once the page has gone to standard output, under any name, nothing else can be printed there.
+type Destination = standard_output | elsewhere
+
+fn save_page(options: Options, svg: Str) -> Destination {
+  path: Path = options.out?.path() else "{default_page}"
+  if protected_file(options, path) is some(name) {
+    fail Failure { exit_code: 2, message: "the page would overwrite {name}" }
+  }
 
   // This has to be asked first, since saving puts a new file under the name.
-  is_stdout = io.is_same_file(path, "/dev/stdout")
+  destination: Destination = if io.is_same_file(path, "/dev/stdout") {
+    :standard_output
+  } else {
+    :elsewhere
+  }
+
   io.save_or_print(path, add => add(svg))
-  is_stdout
+  destination
 }
 
 fn run(options: Options) {
@@ -118,12 +134,12 @@ fn run(options: Options) {
   var played = tournament.play(field)
   if view is some(chosen) { played.follow(chosen) }
 
-  has_taken_stdout = save_page(options, page.render(played)) catch io.Error(e) {
+  destination = save_page(options, page.render(played)) catch io.Error(e) {
     fail Failure { exit_code: 3, message: "the page wasn't saved: {e}" }
   }
 
   tables = standings.as_text(played) + debrief.as_text(played)
-  if has_taken_stdout {
+  if destination is :standard_output {
     io.print_error(tables.trim_end())
     return
   }
