@@ -34,7 +34,7 @@ pub fn render(played: Tournament, film: Film, width: Int) -> Column {
   base = axes.y(toes.breeze)
 
   var column = Column { width, height: base + 20 }
-  title = "Hottest toe, minute by minute: {played.replayed(:west)} in red, {played.replayed(:east)} in black"
+  title = "Hottest toe, minute by minute: {played.replayed_name(:west)} in red, {played.replayed_name(:east)} in black"
   column.draw(Font { size: 14, face: :bold }.line(title, 0, 14, width))
   for heat in toes.breeze..=toes.unbearable by 500 {
     column.draw("<path d='M{left} {axes.y(heat)}H{width}' stroke='{ink}' opacity='.25'/>")

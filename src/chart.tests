@@ -47,7 +47,7 @@ test "each curve is the hottest toe of the lizard that the title gives its color
   played = samples.duel(ann, bob)
   shown = Viewer(page.render(played))
   marks = shown.seen_at(none)
-  scale = Scale(marks, played.closest.minutes)
+  scale = Scale(marks, played.replayed.minutes)
   legend = ": {samples.name_on(played, :west)} in red, {samples.name_on(played, :east)} in black"
   expect marks.any(mark => mark.words().ends_with(legend))
   for side in Side.all {
@@ -89,7 +89,7 @@ test "a match shorter than ten minutes has every minute labeled, and others ever
     ("plant all", 12, [0, 10]),
   )
   played = samples.duel(rule, rule)
-  expect played.closest.minutes == minutes
+  expect played.replayed.minutes == minutes
   shown = Viewer(page.render(played))
   marks = shown.seen_at(none)
   scale = Scale(marks, minutes)

@@ -88,7 +88,7 @@ fn turns_of(played: Tournament, view: View, game: Result) -> List<Turn> {
 }
 
 pub fn replayed_turns(played: Tournament, view: View) -> List<Turn> {
-  turns_of(played, view, played.closest)
+  turns_of(played, view, played.replayed)
 }
 
 // Each figure is a number of minutes.

@@ -59,7 +59,7 @@ fn clause_number(obeyed: Obeyed) -> Text {
 }
 
 fn replay(played: Tournament, view: View) -> Text {
-  side = view.side_in(played.closest)
+  side = view.side_in(played.replayed)
   var rows: List<List<Text>> = [
     ["Minute", "Motion", "Footwork", "Gap", "Toe", "State", "Rival toe", "Rival state"],
   ]
@@ -77,7 +77,7 @@ fn replay(played: Tournament, view: View) -> Text {
     ])
   }
 
-  title = "Replay: {played.replayed(side)} on the {side.name} side, against {played.replayed(side.other())}"
+  title = "Replay: {played.replayed_name(side)} on the {side.name} side, against {played.replayed_name(side.other())}"
   "{title}\n{unicode.format_table(rows, [:right, :right, :right, :right, :right, :left, :right, :left])}"
 }
 

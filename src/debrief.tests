@@ -63,7 +63,7 @@ test "the replay's table has the followed lizard first, on either side" {
   played.follow(view)
   (title, some(rest)) = replay(played, view).cut('\n') else panic("it has no rows")
   expect title == "Replay: Sly on the {side.name} side, against Ida"
-  expect rows_of(rest).size == played.closest.minutes
+  expect rows_of(rest).size == played.replayed.minutes
   for done, (numbers, own, rival) in [
     ("2 - 2", "standing", "standing"),
     ("2 3 0", "standing", "standing"),

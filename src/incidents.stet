@@ -176,7 +176,7 @@ pub fn dive_caption(played: Tournament, frame: Frame) -> Text {
     else return "A dead heat! Both dive together, each with a foot at {degrees(frame.west.hottest_toe())}."
 
   loser = frame.lizard(winner.other())
-  "{played.replayed(loser.side)} dives, the {hottest_foot(loser)}. {played.replayed(winner)} wins by {degrees(frame.margin())}."
+  "{played.replayed_name(loser.side)} dives, the {hottest_foot(loser)}. {played.replayed_name(winner)} wins by {degrees(frame.margin())}."
 }
 
 // No foot or shadow ever reaches this point.
@@ -184,14 +184,13 @@ const open_crest = balance.Point { x: 0, y: 40 }
 
 pub fn caption(played: Tournament, minute: Size, incident: Incident) -> Text {
   frame = played.replay[minute]
-  west = played.replayed(:west)
-  east = played.replayed(:east)
+  west = played.replayed_name(:west)
+  east = played.replayed_name(:east)
   match incident {
     :start => "Ten o’clock. {west} takes the west side and {east} the east, with every toe cool."
     :finds_shade => "{west} has a foot in the shade of {east}. Cooler sand prints paler."
     :loses_shade => "The shadow of {east} slips off {west}. No more free shade."
-    :leans(side) =>
-      "{played.replayed(side)} leans on {played.replayed(side.other())}, who takes the weight."
+    :leans(side) => "{played.replayed_name(side)} leans on {played.replayed_name(side.other())}, who takes the weight."
     :both_lean => "Now each leans on the other. Either could end this with a single step."
     :eleven_oclock => {
       so_far = played.replay[..minute + 1]
@@ -211,17 +210,17 @@ pub fn caption(played: Tournament, minute: Size, incident: Incident) -> Text {
         else => "has started looking at the sand"
       }
 
-      "{played.replayed(side)} {remark}, the {hottest_foot(frame.lizard(side))}."
+      "{played.replayed_name(side)} {remark}, the {hottest_foot(frame.lizard(side))}."
     }
-    :betrays(side) => "Betrayal! {played.replayed(side)} steps aside, and down goes {played.replayed(side.other())} in a heap."
+    :betrays(side) => "Betrayal! {played.replayed_name(side)} steps aside, and down goes {played.replayed_name(side.other())} in a heap."
     :betrays_fatally(side) => {
       victim = played.replay[minute - 1].lizard(side.other())
-      "THE FATAL BETRAYAL. {played.replayed(side)} steps aside. {played.replayed(victim.side)}, already at {degrees(victim.hottest_toe())}, is left leaning on air and never recovers."
+      "THE FATAL BETRAYAL. {played.replayed_name(side)} steps aside. {played.replayed_name(victim.side)}, already at {degrees(victim.hottest_toe())}, is left leaning on air and never recovers."
     }
-    :leans_on_air(side) => "{played.replayed(side)} leans, finds no support, and topples."
+    :leans_on_air(side) => "{played.replayed_name(side)} leans, finds no support, and topples."
     :overbalances(side) => {
       lifted = balance.lifted_count(frame.lizard(side).stance.planted)
-      "{played.replayed(side)} lifts {lifted} feet that can’t be spared, and topples unaided."
+      "{played.replayed_name(side)} lifts {lifted} feet that can’t be spared, and topples unaided."
     }
   }
 }

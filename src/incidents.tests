@@ -47,12 +47,12 @@ test "every fall has its incident, after the start" (west: Rule, east: Rule) {
 
 test "the last caption names the diver, the winner and their figures" {
   played = tournament.play(entries.parse("Rock: plant all\nDancer: swap diagonals"))
-  last = played.replay[played.closest.minutes]
-  rock = last.lizard(if played.replayed(:west) == "Rock" { :west } else { :east })
+  last = played.replay[played.replayed.minutes]
+  rock = last.lizard(if played.replayed_name(:west) == "Rock" { :west } else { :east })
   words = dive_caption(played, last)
   expect words.starts_with("Rock dives, the ")
   expect words.ends_with(
-    " foot at {degrees(rock.hottest_toe())}. Dancer wins by {degrees(played.closest.margin)}."
+    " foot at {degrees(rock.hottest_toe())}. Dancer wins by {degrees(played.replayed.margin)}."
   )
   expect dive_caption(played, Frame { ..last, west: rock, east: rock })
     == "A dead heat! Both dive together, each with a foot at {degrees(rock.hottest_toe())}."

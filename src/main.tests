@@ -291,6 +291,6 @@ test "a view with no match in it is refused, and nothing is saved" with scenario
 // The roster is chosen for a good replay, which a change to the sand or the toes could spoil.
 test "the house roster's closest match is won by a betrayal" {
   played = tournament.play(entries.parse(roster))
-  expect played.replayed(:west) == "Trusting Tom" and played.replayed(:east) == "Brutus"
-  expect played.closest.winner is some(:east) and played.closest.east.betrayals == 1
+  expect played.replayed_name(:west) == "Trusting Tom" and played.replayed_name(:east) == "Brutus"
+  expect played.replayed.winner is some(:east) and played.replayed.east.betrayals == 1
 }

@@ -60,7 +60,7 @@ test "a dead heat is reported as one, and both lizards dive" {
     A: hold if sun above 67; swap diagonals if held above 1
     B: hold if sun above 67; swap diagonals if held above 0
     """))
-  minutes = played.closest.minutes
+  minutes = played.replayed.minutes
   text = printed(render(played))
   expect text.contains("|Dead heat on the dune!|A and B dive as one; ")
   expect text.contains("|{minutes}′ A dead heat! Both dive together, ")
@@ -147,7 +147,7 @@ test "a grid that's cut into strips has each result under and beside the right n
       }
     }
 
-    expect found == [(expected, result == played.closest)]
+    expect found == [(expected, result == played.replayed)]
   }
 }
 
@@ -165,7 +165,7 @@ test "the page has the totals, the whole report, and the laws as they're played"
 fn prose(played: Tournament) -> List<Text> {
   var all: List<Text> = [report.headline(played), report.subhead(played)]
   all.append(report.paragraphs(played))
-  all.push(incidents.dive_caption(played, played.replay[played.closest.minutes]))
+  all.push(incidents.dive_caption(played, played.replay[played.replayed.minutes]))
   for minute, news in incidents.by_minute(played.replay) {
     all.push(news.map(incident => incidents.caption(played, minute, incident)).join(" "))
   }
@@ -236,8 +236,8 @@ test "the words of a Hebrew or Arabic name aren't moved onto each other in the s
 test "the result in red is the replayed one, when that isn't the day's closest" {
   whole = samples.field_of([0, 6, 9])
   played = samples.following(whole, tournament.View { entrant: 0, rival: 1, side: sand.Side.east })
-  result = played.closest
-  expect result != whole.closest and result.winner is some(:west)
+  result = played.replayed
+  expect result != whole.replayed and result.winner is some(:west)
   shown = Viewer(render(played))
   grid = section(shown.seen_at(none), grid_title)
   expect viewer.the_one(grid, mark => mark.get("fill") == typeset.red).words()

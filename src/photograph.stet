@@ -37,8 +37,8 @@ fn scoreboard(played: Tournament, film: Film) -> Column {
   name = Font { size: 20, face: :bold, color: paper }
   small = Font { size: 15, color: paper }
   board.draw("<rect x='-1' width='{width + 2}' height='{board_height}' fill='{ink}'/>")
-  board.draw(name.line("West: {played.replayed(:west)}", 12, 22, 320))
-  board.draw(name.line("East: {played.replayed(:east)}", width - 12, 22, 320, :end))
+  board.draw(name.line("West: {played.replayed_name(:west)}", 12, 22, 320))
+  board.draw(name.line("East: {played.replayed_name(:east)}", width - 12, 22, 320, :end))
   for shot, frame in through_dive(played.replay) {
     is_dive = shot == played.replay.size
     readings = [
@@ -129,7 +129,7 @@ fn clause_band(played: Tournament, view: View, film: Film) -> Column {
   followed = played.field[view.entrant]
   turns = through_dive(conduct.replayed_turns(played, view))
   label = Font { size: 15, color: paper }
-  title = "Following {followed.name} on the {view.side_in(played.closest).name} side. This minute it obeys:"
+  title = "Following {followed.name} on the {view.side_in(played.replayed).name} side. This minute it obeys:"
   var text = Column { width: width - 2 * band_padding, height: 6 }
   text.add_paragraph(label, title)
   for (kind, heading) in [(Kind.motion, "Motion"), (Kind.footwork, "Footwork")] {

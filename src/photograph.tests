@@ -43,7 +43,7 @@ test "at any time there's one reading for each lizard, and it's that minute's" {
     expect east.starts_with(toes.degrees(played.replay[now].east.hottest_toe()))
   }
 
-  expect minute == played.closest.minutes
+  expect minute == played.replayed.minutes
 }
 
 test "the betrayal's caption is up in the minute of the betrayal, and not before" {
@@ -62,7 +62,7 @@ test "the betrayal's caption is up in the minute of the betrayal, and not before
   }
 
   expect sightings > 0
-  expect seen_at(column, 0.99)[0].starts_with("{played.closest.minutes}′ Tom dives, ")
+  expect seen_at(column, 0.99)[0].starts_with("{played.replayed.minutes}′ Tom dives, ")
 }
 
 test "the scoreboard says what each lizard is doing" {
@@ -154,7 +154,7 @@ test "the saved page has each minute's scoreboard, exclamations and caption, in 
   (ann, bob) = each(samples.pictured)
   played = samples.duel(ann, bob)
   shown = Viewer(page.render(played))
-  expect shown.shots().size == played.closest.minutes + 2
+  expect shown.shots().size == played.replayed.minutes + 2
   for shot, time in shown.shots() {
     marks = shown.seen_at(time)
     check_scoreboard(played, shot, marks)
@@ -184,8 +184,8 @@ test "an exclamation's box is inside the photograph, wherever its lizard stands"
 test "the pictured samples have all that they say they have" {
   duels = samples.pictured.map(((ann, bob)) => samples.duel(ann, bob))
   fatal = duels.filter(played => incidents.fatal_betrayal(played.replay) is not none)
-  expect Side.all.all(side => fatal.any(played => played.closest.winner == side))
-  expect duels.any(played => played.closest.winner is none)
+  expect Side.all.all(side => fatal.any(played => played.replayed.winner == side))
+  expect duels.any(played => played.replayed.winner is none)
   lizards = duels.flat_map(played => played.replay).flat_map(frame => [frame.west, frame.east])
   expect lizards.any(lizard => lizard.stance.planted == [false; 4])
   expect lizards.any(lizard => lizard.steps_back == 3)
@@ -201,7 +201,7 @@ test "where nothing moves, the page is as at the fatal betrayal, or else the las
   (ann, bob) = each(samples.pictured)
   played = samples.duel(ann, bob)
   shown = Viewer(page.render(played))
-  minute = incidents.fatal_betrayal(played.replay) else played.closest.minutes
+  minute = incidents.fatal_betrayal(played.replay) else played.replayed.minutes
   expect appearance(shown.seen_at(none)) == appearance(shown.seen_at(shown.shots()[minute]))
 }
 
@@ -254,9 +254,9 @@ fn band_lines(marks: [Mark]) -> List<Mark> {
 test "in each shot, the band under the picture words the clauses that the terminal numbers" {
   view = View { entrant: each(0, 1), side: each(Side.west, Side.east) }
   played = followed_duel(view)
-  rows = debrief.as_text(played).lines().last_items(played.closest.minutes).map(line => Text(line))
+  rows = debrief.as_text(played).lines().last_items(played.replayed.minutes).map(line => Text(line))
   shown = Viewer(page.render(played))
-  expect shown.shots().size == played.closest.minutes + 2
+  expect shown.shots().size == played.replayed.minutes + 2
   for shot, time in shown.shots() {
     minute = samples.frame_in(played, shot).minute
     var expected = "Following {["Ann", "Bob"][view.entrant]} on the {view.side?.name else ""} side. This minute it obeys:"

@@ -149,7 +149,7 @@ test "in every shot of the saved page, each lizard is where the match has it, an
       lizard = frame.lizard(side)
       half = Half(marks, side)
       burrows = half.having("circle", [("r", "46")])
-      if shot == played.replay.size and played.closest.winner != side {
+      if shot == played.replay.size and played.replayed.winner != side {
         expect half.origins(burrows).map(spot => spot.0) == [beside(lizard, 0, 0).0]
         expect half.starting("M0 0h0").is_empty()
           and half.having("circle", [("fill", red)]).is_empty()

@@ -27,10 +27,10 @@ fn fellow_champions(played: Tournament) -> Text {
 }
 
 pub fn headline(played: Tournament) -> Text {
-  winner = played.closest.winner else return "Dead heat on the dune!"
-  name = played.replayed(winner)
+  winner = played.replayed.winner else return "Dead heat on the dune!"
+  name = played.replayed_name(winner)
   if incidents.fatal_betrayal(played.replay) is not none { return "Et tu, {name}?" }
-  if played.closest.margin < 100 { "{name} by a toe!" } else { "{name} keeps cool" }
+  if played.replayed.margin < 100 { "{name} by a toe!" } else { "{name} keeps cool" }
 }
 
 pub fn subhead(played: Tournament) -> Text {
@@ -41,16 +41,16 @@ pub fn subhead(played: Tournament) -> Text {
     "{played.name(top[0].entrant)} shares the title with {fellow_champions(played)}"
   }
 
-  winner = played.closest.winner
-    else return "{played.replayed(:west)} and {played.replayed(:east)} dive as one; {title}"
+  winner = played.replayed.winner
+    else return "{played.replayed_name(:west)} and {played.replayed_name(:east)} dive as one; {title}"
 
   defeat = if played.replays_the_days_closest() {
     "the day’s closest match"
   } else {
-    "to {played.replayed(winner)}"
+    "to {played.replayed_name(winner)}"
   }
 
-  "{played.replayed(winner.other())} loses {defeat} by {degrees(played.closest.margin)}; {title}"
+  "{played.replayed_name(winner.other())} loses {defeat} by {degrees(played.replayed.margin)}; {title}"
 }
 
 fn on_the_title(played: Tournament) -> Text {
@@ -88,8 +88,8 @@ fn on_the_view(played: Tournament, view: View) -> Text {
   "Our photographer followed {subject} for {stint}."
 }
 
-fn on_the_closest_match(played: Tournament) -> Text {
-  closest = played.closest
+fn on_the_replay(played: Tournament) -> Text {
+  replayed = played.replayed
   together = played.replay.count(frame => frame.west.is_leaning() and frame.east.is_leaning())
   one_way = played.replay.count(frame => frame.west.is_leaning() != frame.east.is_leaning())
   relations = if together > 0 {
@@ -100,24 +100,24 @@ fn on_the_closest_match(played: Tournament) -> Text {
     "got no support from each other whatever"
   }
 
-  opening = "The crowd will remember {played.replayed(:west)} and {played.replayed(:east)}, pictured, who {relations}."
-  winner = closest.winner
-    else return "{opening} In minute {closest.minutes} they dived together, and both claim to have gone second."
+  opening = "The crowd will remember {played.replayed_name(:west)} and {played.replayed_name(:east)}, pictured, who {relations}."
+  winner = replayed.winner
+    else return "{opening} In minute {replayed.minutes} they dived together, and both claim to have gone second."
 
-  loser = played.replayed(winner.other())
+  loser = played.replayed_name(winner.other())
   turn = if incidents.fatal_betrayal(played.replay) is some(minute) {
-    soon = if minute == closest.minutes {
+    soon = if minute == replayed.minutes {
       "within the minute"
     } else {
-      "by minute {closest.minutes}"
+      "by minute {replayed.minutes}"
     }
 
-    "Then, in minute {minute}, {played.replayed(winner)} remembered an appointment elsewhere. {loser} hit the sand, and was under it {soon}"
+    "Then, in minute {minute}, {played.replayed_name(winner)} remembered an appointment elsewhere. {loser} hit the sand, and was under it {soon}"
   } else {
-    "It was {loser} who dived, in minute {closest.minutes}"
+    "It was {loser} who dived, in minute {replayed.minutes}"
   }
 
-  "{opening} {turn}, beaten by {degrees(closest.margin)}."
+  "{opening} {turn}, beaten by {degrees(replayed.margin)}."
 }
 
 fn on_the_falls(played: Tournament) -> Text {
@@ -167,7 +167,7 @@ fn on_last_place(played: Tournament) -> Text? {
 pub fn paragraphs(played: Tournament) -> List<Text> {
   var all: List<Text> = [
     on_the_title(played),
-    on_the_closest_match(played),
+    on_the_replay(played),
     on_the_falls(played),
     on_the_pitch(played),
   ]

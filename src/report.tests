@@ -10,7 +10,7 @@ test "a report of treachery gives the figures of the matches" {
     Brutus: step aside if leaned on and heat above 44; lean if touching; step closer; lift the hottest
     """)
   fall = played.replay.find_where(frame => frame.west.is_down()) else panic("nobody fell")
-  margin = degrees(played.closest.margin)
+  margin = degrees(played.replayed.margin)
   longest = max(played.results[0].minutes, played.results[1].minutes)
   expect headline(played) == "Et tu, Brutus?"
   expect subhead(played)
@@ -23,7 +23,7 @@ test "a report of treachery gives the figures of the matches" {
   // They meet in minute 2, and both lean from minute 3.
   expect text.contains("propped each other up for {fall - 3} minutes")
   expect text.contains("Then, in minute {fall}, Brutus ")
-  expect fall == played.closest.minutes
+  expect fall == played.replayed.minutes
   expect text.contains("under it within the minute, beaten by {margin}.")
   expect text.contains("The day saw 1 fall, by Tom. Afterward Brutus, with 1 betrayal,")
   expect text.contains("won 1 of the 2 matches") and text.contains("at {longest} minutes.")
@@ -119,7 +119,7 @@ fn check_the_title(played: Tournament, words: Str) {
   )
 }
 
-fn check_the_closest_match(played: Tournament, words: Str, is_days_closest: Bool = true) {
+fn check_the_replay(played: Tournament, words: Str, is_days_closest: Bool = true) {
   west = name_on(played, :west)
   east = name_on(played, :east)
   leaners =
@@ -228,7 +228,7 @@ fn check_last_place(played: Tournament, story: [Text]) {
 fn check_report(played: Tournament) {
   story = paragraphs(played)
   check_the_title(played, story[0])
-  check_the_closest_match(played, story[1])
+  check_the_replay(played, story[1])
   check_the_falls(played, story[2])
   check_the_pitch(played, story[3])
   check_last_place(played, story[4..])
@@ -277,10 +277,10 @@ test "the report goes with the match in view, which is the day's closest only if
   whole = samples.field_of(each([0, 6, 9, 8], [0, 0, 1, 6]))
   for view in samples.every_view(whole.field.size) {
     played = samples.following(whole, view)
-    is_days_closest = played.closest == whole.closest
+    is_days_closest = played.replayed == whole.replayed
     story = paragraphs(played)
     check_the_title(played, story[0])
-    check_the_closest_match(played, story[2], is_days_closest)
+    check_the_replay(played, story[2], is_days_closest)
     expect story[3..] == paragraphs(whole)[2..]
     expect "{subhead(played)} {story.join(" ")}".contains("closest") == is_days_closest
   }

@@ -93,7 +93,7 @@ pub fn frame_in(played: Tournament, shot: Size) -> Frame {
 
 // Returns the name of the lizard on one side of the replay, without the page's own helper.
 pub fn name_on(played: Tournament, side: Side) -> Str {
-  showing = if side is :west { played.closest.west } else { played.closest.east }
+  showing = if side is :west { played.replayed.west } else { played.replayed.east }
   played.field[showing.entrant].name
 }
 

@@ -132,7 +132,7 @@ pub fn results(played: Tournament, width: Int) -> Column {
         font = Font {
           size: 14,
           face: if result.winner is some(:west) { :bold } else { :roman },
-          color: if result == played.closest { typeset.red } else { typeset.ink },
+          color: if result == played.replayed { typeset.red } else { typeset.ink },
         }
 
         column.draw(font.line(scoreline(result), middles[index], baseline, cell_width - 4, :middle))

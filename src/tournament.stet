@@ -254,8 +254,8 @@ pub type Tournament {
   pub readonly standings: List<Standing>,
   // With no view, every match is in view.
   pub readonly view: View? = none,
-  // The closest match in view, and its frames.
-  pub readonly closest: Result,
+  // The match on the page, and its frames. It's the closest in view, which may not be the day's.
+  pub readonly replayed: Result,
   pub readonly replay: List<Frame>,
 }
 
@@ -289,51 +289,52 @@ pub fn play(field: Field) -> Tournament {
 
   claim every row in result.standings { row.adds_up(result.results) }
 
-  claim every other in result.results { result.closest.margin <= other.margin }
-  claim is_first_of_the_longest(result.closest, result.results)
-  claim result.results.has(result.closest)
+  claim every other in result.results { result.replayed.margin <= other.margin }
+  claim is_first_of_the_longest(result.replayed, result.results)
+  claim result.results.has(result.replayed)
   claim result.replay
-    == bout.play(field[result.closest.west.entrant].rule, field[result.closest.east.entrant].rule)
-  claim result.closest
-    == result_of(result.closest.west.entrant, result.closest.east.entrant, result.replay)
+    == bout.play(field[result.replayed.west.entrant].rule, field[result.replayed.east.entrant].rule)
+  claim result.replayed
+    == result_of(result.replayed.west.entrant, result.replayed.east.entrant, result.replay)
 
   pairs = fixtures(field.size)
   results = pairs.map(((west, east)) => play_match(field, west, east))
 
   // Without this step, the search for the first claim gets lost among the others.
   proof count_pairings(pairs, results)
-  closest = closest_of(results)
+  replayed = closest_of(results)
 
   // Nothing in a match is left to chance, so its frames needn't be kept until they're wanted.
-  replay = bout.play(field[closest.west.entrant].rule, field[closest.east.entrant].rule)
-  Tournament { field, standings: standings_of(field.size, results), results, closest, replay }
+  replay = bout.play(field[replayed.west.entrant].rule, field[replayed.east.entrant].rule)
+  Tournament { field, standings: standings_of(field.size, results), results, replayed, replay }
 }
 
 // The view has to have a match in it, as it does for any lizard and any other as its rival.
 pub fn Tournament.follow(edit self, view: View) {
   claim identical(@field, old @field) and @results == old @results and @standings == old @standings
-  claim @view == view and @results.has(@closest) and is_in_view(@closest, view)
+  claim @view == view and @results.has(@replayed) and is_in_view(@replayed, view)
   claim every other in @results {
-    if is_in_view(other, view) { @closest.margin <= other.margin }
+    if is_in_view(other, view) { @replayed.margin <= other.margin }
   }
 
-  claim is_first_of_the_longest(@closest, view.matches(@results))
-  claim @replay == bout.play(@field[@closest.west.entrant].rule, @field[@closest.east.entrant].rule)
+  claim is_first_of_the_longest(@replayed, view.matches(@results))
+  claim @replay
+    == bout.play(@field[@replayed.west.entrant].rule, @field[@replayed.east.entrant].rule)
 
   @view = view
-  @closest = closest_of(view.matches(@results))
-  @replay = bout.play(@field[@closest.west.entrant].rule, @field[@closest.east.entrant].rule)
+  @replayed = closest_of(view.matches(@results))
+  @replay = bout.play(@field[@replayed.west.entrant].rule, @field[@replayed.east.entrant].rule)
 }
 
 pub fn Tournament.replays_the_days_closest(self) -> Bool {
   claim if result {
-    every other in @results { @closest.margin <= other.margin }
+    every other in @results { @replayed.margin <= other.margin }
   }
 
-  @closest == closest_of(@results)
+  @replayed == closest_of(@results)
 }
 
 pub fn Tournament.name(self, entrant: Size) -> Str { @field[entrant].name }
 
 // Returns the name of the lizard on one side of the replay.
-pub fn Tournament.replayed(self, side: Side) -> Str { @name(@closest.showing(side).entrant) }
+pub fn Tournament.replayed_name(self, side: Side) -> Str { @name(@replayed.showing(side).entrant) }

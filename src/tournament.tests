@@ -86,7 +86,7 @@ test "following replays the closest match in view, and changes no result or stan
     played = samples.following(whole, view)
     expect played.results == whole.results and played.standings == whole.standings
     best = view.matches(whole.results).sorted_by(result => (result.margin, -result.minutes))[0]
-    expect played.closest == best
+    expect played.replayed == best
     expect played.replay
       == bout.play(whole.field[best.west.entrant].rule, whole.field[best.east.entrant].rule)
   }
