@@ -1,5 +1,6 @@
 // Which clauses a followed lizard obeyed.
 import ./bout { Frame }
+import ./entries { Entrant }
 import ./rule { Clause, Kind, Rule, Senses, is_first_to_apply, is_obeyed }
 import ./sand { Side }
 import ./tournament { Result, Tournament, View }
@@ -69,26 +70,68 @@ fn turns_in(rule: Rule, side: Side, frames: [Frame]) -> List<Turn> {
   List.filled_by(frames.size - 1, done => Turn(rule, side, frames[done], frames[done + 1]))
 }
 
-// Nothing in a match is left to chance, so it's played again for its frames.
-fn turns_of(played: Tournament, view: View, game: Result) -> List<Turn> {
-  spec own = played.field[view.entrant].rule
-  spec side = view.side_in(game)
+// The lizard that a tournament follows. Only `followed_in` makes one, so the view is always the
+// tournament's own.
+pub type Followed {
+  pub readonly played: read Tournament,
+  pub readonly view: View,
+  // Its side in the replay, and its turn in each of the replay's minutes.
+  pub readonly side: Side,
+  pub readonly turns: List<Turn>,
+}
+
+pub fn followed_in(played: Tournament) -> Followed? {
+  claim (result is none) == (played.view is none)
+  claim if result is some(followed) {
+    identical(followed.played, played)
+      and played.view == followed.view
+      and followed.side == followed.view.side_in(played.replayed)
+      and followed.turns.size == played.replay.size - 1
+  }
+
+  // `Tournament.follow` claims that the replay is this match, and that the lizard is in it.
+  spec game = played.replayed
+  spec is_replayed = game.west.entrant < played.field.size
+    and game.east.entrant < played.field.size
+    and played.replay
+      == bout.play(played.field[game.west.entrant].rule, played.field[game.east.entrant].rule)
+  claim if is_replayed
+      and result is some(followed)
+      and game.showing(followed.side).entrant == followed.view.entrant {
+    own = played.field[followed.view.entrant].rule
+    every done, turn in followed.turns {
+      turn.is_true_of(own, followed.side, played.replay[done], played.replay[done + 1])
+    }
+  }
+
+  view = try played.view
+  side = view.side_in(played.replayed)
+  Followed {
+    played,
+    view,
+    side,
+    turns: turns_in(played.field[view.entrant].rule, side, played.replay),
+  }
+}
+
+pub fn Followed.entrant(self) -> read Entrant { @played.field[@view.entrant] }
+
+// Only the replay's frames are kept. Nothing in a match is left to chance, so it's played again.
+fn Followed.turns_of(self, game: Result) -> List<Turn> {
+  spec own = @played.field[@view.entrant].rule
+  spec side = @view.side_in(game)
   spec match_frames =
-    bout.play(played.field[game.west.entrant].rule, played.field[game.east.entrant].rule)
+    bout.play(@played.field[game.west.entrant].rule, @played.field[game.east.entrant].rule)
   claim result.size == match_frames.size - 1 and every turn in result { turn.fits(own) }
   claim if game.reports(match_frames) { result.size == game.minutes }
-  claim if game.showing(side).entrant == view.entrant {
+  claim if game.showing(side).entrant == @view.entrant {
     every done, turn in result {
       turn.is_true_of(own, side, match_frames[done], match_frames[done + 1])
     }
   }
 
-  frames = bout.play(played.field[game.west.entrant].rule, played.field[game.east.entrant].rule)
-  turns_in(played.field[view.entrant].rule, view.side_in(game), frames)
-}
-
-pub fn replayed_turns(played: Tournament, view: View) -> List<Turn> {
-  turns_of(played, view, played.replayed)
+  frames = bout.play(@played.field[game.west.entrant].rule, @played.field[game.east.entrant].rule)
+  turns_in(@played.field[@view.entrant].rule, @view.side_in(game), frames)
 }
 
 // Each figure is a number of minutes.
@@ -183,30 +226,30 @@ fn account_of(rule: Rule, turns: [Turn]) -> Account {
 }
 
 // Totals what each clause did over the matches in view.
-pub fn account(played: Tournament, view: View) -> Account {
+pub fn Followed.account(self) -> Account {
   // `tournament.play` claims this of its results, and following leaves them alone.
-  spec is_reported = every game in played.results {
-    game.west.entrant < played.field.size
-      and game.east.entrant < played.field.size
+  spec is_reported = every game in @played.results {
+    game.west.entrant < @played.field.size
+      and game.east.entrant < @played.field.size
       and game.reports(
-        bout.play(played.field[game.west.entrant].rule, played.field[game.east.entrant].rule)
+        bout.play(@played.field[game.west.entrant].rule, @played.field[game.east.entrant].rule)
       )
   }
 
   claim if is_reported {
     result.adds_up_to(
-      view.matches(played.results).sum(game => game.minutes),
-      played.field[view.entrant].rule,
+      @view.matches(@played.results).sum(game => game.minutes),
+      @played.field[@view.entrant].rule,
     )
   }
 
-  games = view.matches(played.results)
+  games = @view.matches(@played.results)
   var turns = List<Turn>()
   for done, game in games {
     invariant if is_reported { turns.size == games[..done].sum(each => each.minutes) }
 
-    turns.append(turns_of(played, view, game))
+    turns.append(@turns_of(game))
   }
 
-  account_of(played.field[view.entrant].rule, turns)
+  account_of(@played.field[@view.entrant].rule, turns)
 }

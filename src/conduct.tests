@@ -80,7 +80,8 @@ fn check_accounts(played: Tournament) {
       if view.side != Side.west { add_match(edit rows, own, :east, bout.play(rival.rule, own)) }
     }
 
-    found = account(played, view)
+    following = samples.following(played, view)
+    found = samples.followed_in(following).account()
     expect found.clauses + [found.no_motion, found.no_footwork, found.down] == rows
   }
 }

@@ -1,14 +1,14 @@
 // The terminal's tables about a followed lizard.
 import unicode
-import ./conduct { Obeyed, Tally }
+import ./conduct { Followed, Obeyed, Tally }
 import ./toes { degrees }
-import ./tournament { Result, Tournament, View }
+import ./tournament { Result, Tournament }
 
-fn match_row(played: Tournament, view: View, result: Result) -> List<Text> {
-  side = view.side_in(result)
+fn match_row(followed: Followed, result: Result) -> List<Text> {
+  side = followed.view.side_in(result)
   rival = result.showing(side.other())
   [
-    played.name(rival.entrant),
+    followed.played.name(rival.entrant),
     side.name,
     if result.winner is none { "drew" } else if result.winner == side { "won" } else { "lost" },
     degrees(result.margin),
@@ -18,7 +18,9 @@ fn match_row(played: Tournament, view: View, result: Result) -> List<Text> {
   ]
 }
 
-fn matches(played: Tournament, view: View) -> Text {
+fn matches(followed: Followed) -> Text {
+  played = followed.played
+  view = followed.view
   in_order = view.matches(played.results).sorted_by(result => {
     side = view.side_in(result)
     rival = result.showing(side.other()).entrant
@@ -29,7 +31,7 @@ fn matches(played: Tournament, view: View) -> Text {
   var rows: List<List<Text>> = [
     ["Rival", "Side", "Result", "Margin", "Minutes", "Falls", "Betrayed"],
   ]
-  for result in in_order { rows.push(match_row(played, view, result)) }
+  for result in in_order { rows.push(match_row(followed, result)) }
   unicode.format_table(rows, [:left, :left, :left, :right, :right, :right, :right])
 }
 
@@ -37,10 +39,10 @@ fn clause_row(number: Str, wording: Str, tally: Tally) -> List<Text> {
   [number, wording, "{tally.obeyed}", "{tally.overruled}", "{tally.falls}"]
 }
 
-fn clauses(played: Tournament, view: View) -> Text {
-  account = conduct.account(played, view)
+fn clauses(followed: Followed) -> Text {
+  account = followed.account()
   var rows: List<List<Text>> = [["", "Clause", "Obeyed", "Overruled", "Falls"]]
-  for index, wording in played.field[view.entrant].clause_wordings() {
+  for index, wording in followed.entrant().clause_wordings() {
     rows.push(clause_row(clause_number(:clause(index)), wording, account.clauses[index]))
   }
 
@@ -58,12 +60,13 @@ fn clause_number(obeyed: Obeyed) -> Text {
   }
 }
 
-fn replay(played: Tournament, view: View) -> Text {
-  side = view.side_in(played.replayed)
+fn replay(followed: Followed) -> Text {
+  played = followed.played
+  side = followed.side
   var rows: List<List<Text>> = [
     ["Minute", "Motion", "Footwork", "Gap", "Toe", "State", "Rival toe", "Rival state"],
   ]
-  for done, turn in conduct.replayed_turns(played, view) {
+  for done, turn in followed.turns {
     frame = played.replay[done + 1]
     rows.push([
       "{frame.minute}",
@@ -83,6 +86,6 @@ fn replay(played: Tournament, view: View) -> Text {
 
 // Returns each table after a blank line, or nothing if no lizard is followed.
 pub fn as_text(played: Tournament) -> Text {
-  view = played.view else return ""
-  "\n{matches(played, view)}\n{clauses(played, view)}\n{replay(played, view)}"
+  followed = conduct.followed_in(played) else return ""
+  "\n{matches(followed)}\n{clauses(followed)}\n{replay(followed)}"
 }

@@ -1,7 +1,8 @@
 import ./bout
 import ./entries
-import ./samples { hottest_of, in_degrees }
+import ./samples { followed_in, hottest_of, in_degrees }
 import ./sand { Side }
+import ./tournament { View }
 
 // Returns a table's rows after its headings, with one space between cells.
 fn rows_of(table_text: Str) -> List<Text> {
@@ -34,17 +35,18 @@ test "each match in view has a row, with rivals in standings order and west befo
       }
     }
 
-    expect rows_of(matches(samples.following(whole, view), view)) == expected
+    played = samples.following(whole, view)
+    expect rows_of(matches(followed_in(played))) == expected
   }
 }
 
 test "each clause has a row, in the page's words, however many there are" {
-  played = samples.duel("{" HOLD  if sun above 80;;".repeat(9)} Swap diagonals", "plant all")
-  view = View { entrant: 0 }
+  var played = samples.duel("{" HOLD  if sun above 80;;".repeat(9)} Swap diagonals", "plant all")
+  played.follow(View { entrant: 0 })
   minutes = played.results.sum(result => result.minutes)
-  lines = clauses(played, view).lines()
+  lines = clauses(followed_in(played)).lines()
   expect lines[9].starts_with(" 9  hold if sun above 80  ") and lines[10].starts_with("10  swap ")
-  expect rows_of(clauses(played, view))[8..] == [
+  expect rows_of(clauses(followed_in(played)))[8..] == [
     "9 hold if sun above 80 0 0 0",
     "10 swap diagonals {minutes} 0 0",
     "no motion {minutes} 0 0",
@@ -59,9 +61,8 @@ test "the replay's table has the followed lizard first, on either side" {
     Sly: step aside if leaned on; step closer; swap diagonals if heat above 31
     """))
   side = each(Side.all)
-  view = View { entrant: 1, side }
-  played.follow(view)
-  (title, some(rest)) = replay(played, view).cut('\n') else panic("it has no rows")
+  played.follow(View { entrant: 1, side })
+  (title, some(rest)) = replay(followed_in(played)).cut('\n') else panic("it has no rows")
   expect title == "Replay: Sly on the {side.name} side, against Ida"
   expect rows_of(rest).size == played.replayed.minutes
   for done, (numbers, own, rival) in [

@@ -3,7 +3,7 @@ import markup
 import ./balance
 import ./bout { Frame }
 import ./chart
-import ./conduct { Obeyed }
+import ./conduct { Followed, Obeyed, Turn }
 import ./film { Film, through_dive }
 import ./halftone { zoom }
 import ./incidents
@@ -12,7 +12,7 @@ import ./portrait
 import ./rule { Kind }
 import ./sand { Side }
 import ./toes
-import ./tournament { Tournament, View }
+import ./tournament { Tournament }
 import ./typeset { Face, Font, ink, paper, red }
 
 pub const width = 2 * halftone.half_width * zoom
@@ -125,17 +125,17 @@ fn obeyed_wording(film: Film, wordings: [Text], kind: Kind, by_shot: [Obeyed?]) 
 }
 
 // The clauses go in a band of their own, where no length of wording can cover a lizard.
-fn clause_band(played: Tournament, view: View, film: Film) -> Column {
-  followed = played.field[view.entrant]
-  turns = through_dive(conduct.replayed_turns(played, view))
+fn clause_band(followed: Followed, film: Film) -> Column {
+  entrant = followed.entrant()
+  turns = through_dive(followed.turns)
   label = Font { size: 15, color: paper }
-  title = "Following {followed.name} on the {view.side_in(played.replayed).name} side. This minute it obeys:"
+  title = "Following {entrant.name} on the {followed.side.name} side. This minute it obeys:"
   var text = Column { width: width - 2 * band_padding, height: 6 }
   text.add_paragraph(label, title)
   for (kind, heading) in [(Kind.motion, "Motion"), (Kind.footwork, "Footwork")] {
     var by_shot: List<Obeyed?> = [none]
     for turn in turns { by_shot.push(turn.obeyed(kind)) }
-    wording = obeyed_wording(film, followed.clause_wordings(), kind, by_shot)
+    wording = obeyed_wording(film, entrant.clause_wordings(), kind, by_shot)
     text.draw(label.line(heading, 0, text.height + 18, band_label_width))
     text.place(wording, band_label_width)
     text.skip(wording.height)
@@ -149,10 +149,9 @@ fn clause_band(played: Tournament, view: View, film: Film) -> Column {
 }
 
 // Returns the minutes in which a clause is first shown. A quick minute is too short to read it in.
-fn new_clause_minutes(played: Tournament) -> List<Int> {
-  view = played.view else return []
+fn new_clause_minutes(turns: [Turn]) -> List<Int> {
   var minutes = List<Int>(), seen = Set<Size>()
-  for done, turn in conduct.replayed_turns(played, view) {
+  for done, turn in turns {
     for kind in Kind.all {
       if turn.obeyed(kind) is :clause(index) and seen.add(index) { minutes.push(done + 1) }
     }
@@ -213,11 +212,12 @@ fn key() -> Column {
 }
 
 pub fn render(played: Tournament) -> Column {
-  film = Film(played.replay, new_clause_minutes(played))
+  followed = conduct.followed_in(played)
+  film = Film(played.replay, new_clause_minutes(followed?.turns else []))
   var column = Column { width }
   column.add(scoreboard(played, film))
   column.add(picture(film, played.replay))
-  if played.view is some(view) { column.add(clause_band(played, view, film)) }
+  if followed is some(lizard) { column.add(clause_band(lizard, film)) }
   column.skip(8)
   column.add(captions(played, film))
   column.skip(8)

@@ -3,6 +3,7 @@ import ./debrief
 import ./entries
 import ./page
 import ./samples { hottest_of, in_degrees }
+import ./tournament { View }
 import ./viewer { Mark, Viewer }
 
 fn treachery() -> Tournament {
@@ -234,9 +235,11 @@ fn followed_duel(view: View) -> Tournament {
 
 test "the followed samples have all that they say they have" {
   side = each(Side.all)
-  turns = [View { entrant: 0, side }, View { entrant: 1, side }].flat_map(
-    view => conduct.replayed_turns(followed_duel(view), view)
-  )
+  turns = [View { entrant: 0, side }, View { entrant: 1, side }].flat_map(view => {
+    played = followed_duel(view)
+    samples.followed_in(played).turns
+  })
+
   expect turns.any(turn => turn.motion == :clause(0)) and turns.any(turn => turn.motion is :down)
   expect Kind.all.all(kind => turns.any(turn => turn.obeyed(kind) is :no_clause))
 }
@@ -306,7 +309,8 @@ test "a long clause is wrapped, and not squeezed" {
 test "a clause stays up long enough to read when it's first shown, and only then" {
   whole = samples.duel("swap diagonals if held above 2; hold", "swap diagonals")
   played = samples.following(whole, View { entrant: 0 })
-  expect new_clause_minutes(whole) == [] and new_clause_minutes(played) == [1, 4]
+  expect conduct.followed_in(whole) is none and new_clause_minutes([]) == []
+  expect new_clause_minutes(samples.followed_in(played).turns) == [1, 4]
 
   svg = page.render(played)
   (_, some(rest)) = svg.cut_text(" dur='") else panic("nothing moves")

@@ -2,7 +2,7 @@
 import ./incidents
 import ./standings { signed_degrees }
 import ./toes { degrees }
-import ./tournament { Standing, Tournament, View }
+import ./tournament { Standing, Tournament }
 
 pub const byline = "By Marjorie Skink, under a rock"
 
@@ -74,7 +74,8 @@ fn on_the_title(played: Tournament) -> Text {
   "{played.name(champion.entrant)} is the Noon Dune champion, winning {champion.won} of {champion.won + champion.drawn + champion.lost} matches to finish {lead}. {character}"
 }
 
-fn on_the_view(played: Tournament, view: View) -> Text {
+fn on_the_view(played: Tournament) -> Text? {
+  view = try played.view
   var subject = Text(played.name(view.entrant))
   if view.side is some(side) { subject.add(" on the {side.name} side") }
   if view.rival is some(rival) { subject.add(" against {played.name(rival)}") }
@@ -171,7 +172,7 @@ pub fn paragraphs(played: Tournament) -> List<Text> {
     on_the_falls(played),
     on_the_pitch(played),
   ]
-  if played.view is some(view) { all.insert(1, on_the_view(played, view)) }
+  if on_the_view(played) is some(paragraph) { all.insert(1, paragraph) }
   if on_last_place(played) is some(paragraph) { all.push(paragraph) }
   all
 }

@@ -1,6 +1,7 @@
 import ./entries
 import ./samples { hottest_of, in_degrees, name_on }
 import ./sand { Side }
+import ./tournament { View }
 
 fn play_form(form: Str) -> Tournament { tournament.play(entries.parse(form)) }
 

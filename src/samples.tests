@@ -1,6 +1,7 @@
 // Matches for the tests of what's printed and drawn. Generated rules mostly fall over at once, so
 // these are written by hand, to have every kind of incident from both sides of the crest.
 import ./bout { Frame, Lizard }
+import ./conduct { Followed }
 import ./entries { Entrant }
 import ./rule { Rule }
 import ./sand { Side }
@@ -70,6 +71,10 @@ pub fn every_view(count: Size) -> List<View> {
 pub fn following(take played: Tournament, view: View) -> Tournament {
   played.follow(view)
   played
+}
+
+pub fn followed_in(played: Tournament) -> Followed {
+  conduct.followed_in(played) else panic("nobody is followed")
 }
 
 // Drawing a page takes a while, so these few have all that a picture can show between them: a fatal
