@@ -87,7 +87,12 @@ fn check_accounts(played: Tournament) {
 }
 
 test "the account matches a plain count, for the samples" {
-  check_accounts(samples.field_of(each([2, 3, 6, 8], [5, 7, 9, 11], [1, 10, 12])))
+  rules: List<Text> = each(
+    [samples.flopper, samples.acrobat, samples.leaner, samples.slow_cheat],
+    [samples.shade_seeker, samples.wary_leaner, samples.brutus, samples.tumbler],
+    [samples.rock, samples.hasty_brutus, samples.one_time_traitor],
+  )
+  check_accounts(samples.field_of(rules))
 }
 
 test "the account matches a plain count, for any rules" (ann: Rule, bob: Rule) {

@@ -1,6 +1,6 @@
 import ./bout
 import ./entries
-import ./samples { followed_in, hottest_of, in_degrees }
+import ./samples { brutus, dancer, followed_in, hottest_of, in_degrees, leaner, rock, slow_cheat }
 import ./sand { Side }
 import ./tournament { View }
 
@@ -10,7 +10,7 @@ fn rows_of(table_text: Str) -> List<Text> {
 }
 
 test "each match in view has a row, with rivals in standings order and west before east" {
-  whole = samples.field_of([1, 6, 8, 0, 9, 0])
+  whole = samples.field_of([rock, leaner, slow_cheat, dancer, brutus, dancer])
   for view in samples.every_view(whole.field.size) {
     var expected = List<Text>()
     for row in whole.standings {
@@ -77,4 +77,4 @@ test "the replay's table has the followed lizard first, on either side" {
   }
 }
 
-expect as_text(samples.field_of([0, 1])) == ""
+expect as_text(samples.field_of([dancer, rock])) == ""

@@ -1,7 +1,7 @@
 import html
 import ./entries
 import ./incidents
-import ./samples { in_degrees }
+import ./samples { brutus, dancer, in_degrees, leaner, rock }
 import ./sand
 import ./standings
 import ./toes
@@ -111,7 +111,7 @@ test "each figure in the standings is under its own heading, on the page and in 
 }
 
 test "lizards that are level are printed with the same rank" {
-  played = samples.field_of([1, 0, 0])
+  played = samples.field_of([rock, dancer, dancer])
   text = printed(render(played))
   expect text.contains("|1|L1|") and text.contains("|1|L2|") and text.contains("|3|L0|")
   expect standings.as_text(played).lines()[1..].map(line => line[..1]) == ["1", "1", "3"]
@@ -152,7 +152,7 @@ test "a grid that's cut into strips has each result under and beside the right n
 }
 
 test "the page has the totals, the whole report, and the laws as they're played" {
-  played = samples.field_of([0, 6, 9])
+  played = samples.field_of([dancer, leaner, brutus])
   shown = Viewer(render(played))
   text = shown.seen_at(none).filter(mark => mark.is_a("text")).map(mark => mark.words()).join(" ")
   expect text.contains(" 3 LIZARDS · 6 MATCHES ")
@@ -234,7 +234,7 @@ test "the words of a Hebrew or Arabic name aren't moved onto each other in the s
 }
 
 test "the result in red is the replayed one, when that isn't the day's closest" {
-  whole = samples.field_of([0, 6, 9])
+  whole = samples.field_of([dancer, leaner, brutus])
   played = samples.following(whole, tournament.View { entrant: 0, rival: 1, side: sand.Side.east })
   result = played.replayed
   expect result != whole.replayed and result.winner is some(:west)

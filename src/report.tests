@@ -1,5 +1,7 @@
 import ./entries
-import ./samples { hottest_of, in_degrees, name_on }
+import ./samples {
+  brutus, cast, dancer, flopper, hottest_of, in_degrees, leaner, name_on, rock, slow_cheat,
+}
 import ./sand { Side }
 import ./tournament { View }
 
@@ -45,7 +47,8 @@ test "a shared title names its lizards, or three of them and how many more" {
     each((2, "L2"), (3, "L2 and L3"), (4, "L2 and L3 and 1 more"), (6, "L2 and L3 and 3 more"))
 
   // L0 stands still, and comes last.
-  played = samples.field_of(List.filled_by(level + 1, index => if index == 0 { 1 } else { 0 }))
+  played =
+    samples.field_of(List.filled_by(level + 1, index => if index == 0 { rock } else { dancer }))
   expect subhead(played).ends_with("; L1 shares the title with {others}")
   expect paragraphs(played)[0].contains(" L1 will share the trophy with {others}, ")
 }
@@ -244,13 +247,14 @@ test "every name and figure in the report is the matches', for each sample" {
 type Picks = List<u8> where 2 <= it.size <= 5
 
 test "every name and figure in the report is the matches', for a larger field" (picks: Picks) {
-  check_report(samples.field_of(picks.map(pick => Size(pick))))
+  check_report(samples.field_of(picks.map(pick => cast[Int(pick) % cast.size])))
 }
 
 type TiedPicks = List<u8> where 2 <= it.size <= 7
 
 test "the report is right about a field with many ties" (picks: TiedPicks) {
-  check_report(samples.field_of(picks.map(pick => Size(pick % 3))))
+  rules = [dancer, rock, flopper]
+  check_report(samples.field_of(picks.map(pick => rules[Int(pick) % rules.size])))
 }
 
 test "the story says whom it follows" {
@@ -269,13 +273,14 @@ test "the story says whom it follows" {
       "L2 on the east side against L1 for one match",
     ),
   )
-  played = samples.following(samples.field_of([0, 6, 9]), view)
+  played = samples.following(samples.field_of([dancer, leaner, brutus]), view)
   expect paragraphs(played)[1] == "Our photographer followed {words}."
 }
 
 test "the report goes with the match in view, which is the day's closest only if it is" {
   // With twins, two matches have the smallest margin.
-  whole = samples.field_of(each([0, 6, 9, 8], [0, 0, 1, 6]))
+  whole =
+    samples.field_of(each([dancer, leaner, brutus, slow_cheat], [dancer, dancer, rock, leaner]))
   for view in samples.every_view(whole.field.size) {
     played = samples.following(whole, view)
     is_days_closest = played.replayed == whole.replayed

@@ -7,20 +7,44 @@ import ./rule { Rule }
 import ./sand { Side }
 import ./tournament { Tournament, View }
 
+// These take no notice of a lean.
+pub const dancer: Text = "swap diagonals"
+pub const rock: Text = "plant all"
+pub const bearer: Text = "step closer; swap diagonals"
+pub const shade_seeker: Text = "step closer if not shaded and sun above 68; swap diagonals"
+
+// These fall over by themselves.
+pub const flopper: Text = "lean"
+pub const acrobat: Text = "lift the hottest 3 if sun above 62; step aside; swap diagonals"
+pub const tumbler: Text = "lift the hottest 4 if leaned on; {bearer}"
+
+// These trust their rivals, the second only until it falls.
+pub const leaner: Text = "lean if touching; step closer; lift the hottest"
+pub const wary_leaner: Text = "lean if touching and falls below 1; step closer; lift the hottest"
+
+// These step aside from a leaner, the first two at once and the rest after leaning back.
+pub const cheat: Text = "step aside if leaned on; {bearer}"
+pub const slow_cheat: Text = "step aside if leaned on; step closer; swap diagonals if held above 1"
+pub const brutus: Text = "step aside if leaned on and heat above 44; {leaner}"
+pub const hasty_brutus: Text = "step aside if leaned on and heat above 42; {leaner}"
+
+pub const one_time_traitor: Text =
+  "step aside if leaned on and not shaded and rival falls below 1; {leaner}"
+
 pub const cast: List<Text> = [
-  "swap diagonals",
-  "plant all",
-  "lean",
-  "lift the hottest 3 if sun above 62; step aside; swap diagonals",
-  "step closer; swap diagonals",
-  "step closer if not shaded and sun above 68; swap diagonals",
-  "lean if touching; step closer; lift the hottest",
-  "lean if touching and falls below 1; step closer; lift the hottest",
-  "step aside if leaned on; step closer; swap diagonals if held above 1",
-  "step aside if leaned on and heat above 44; lean if touching; step closer; lift the hottest",
-  "step aside if leaned on and heat above 42; lean if touching; step closer; lift the hottest",
-  "lift the hottest 4 if leaned on; step closer; swap diagonals",
-  "step aside if leaned on and not shaded and rival falls below 1; lean if touching; step closer; lift the hottest",
+  dancer,
+  rock,
+  flopper,
+  acrobat,
+  bearer,
+  shade_seeker,
+  leaner,
+  wary_leaner,
+  slow_cheat,
+  brutus,
+  hasty_brutus,
+  tumbler,
+  one_time_traitor,
 ]
 
 pub fn duel(ann: Str, bob: Str) -> Tournament {
@@ -34,14 +58,14 @@ pub fn duel_of(ann: Rule, bob: Rule) -> Tournament {
   ])
 }
 
-// Plays a field of these members of the cast, who are named L0, L1 and so on.
-pub fn field_of(picks: [Size]) -> Tournament {
-  lines = List.filled_by(picks.size, index => "L{index}: {cast[picks[index] % cast.size]}")
+// Plays a field with these rules, whose lizards are named L0, L1 and so on.
+pub fn field_of(rules: [Text]) -> Tournament {
+  lines = List.filled_by(rules.size, index => "L{index}: {rules[index]}")
   tournament.play(entries.parse(lines.join("\n")))
 }
 
 // This is more lizards than fit across the grid of results.
-pub fn whole_cast() -> Tournament { field_of(List.filled_by(cast.size, index => index)) }
+pub fn whole_cast() -> Tournament { field_of(cast) }
 
 pub fn every_duel() -> List<Tournament> {
   var duels = List<Tournament>()
@@ -81,10 +105,10 @@ pub fn followed_in(played: Tournament) -> Followed {
 // betrayal from each side, a fall with no foot down, a walk to the foot of the dune and a dead
 // heat.
 pub const pictured: List<(Text, Text)> = [
-  (cast[6], cast[10]),
-  (cast[6], cast[8]),
-  (cast[6], cast[11]),
-  (cast[3], cast[4]),
+  (leaner, hasty_brutus),
+  (leaner, slow_cheat),
+  (leaner, tumbler),
+  (acrobat, bearer),
   (
     "hold if sun above 67; swap diagonals if held above 1",
     "hold if sun above 67; swap diagonals if held above 0",

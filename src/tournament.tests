@@ -1,5 +1,5 @@
 import ./rule { Rule }
-import ./samples
+import ./samples { brutus, dancer, leaner, rock }
 
 const form = """
   Rock: plant all
@@ -81,7 +81,7 @@ test "a view has its lizard's matches, against its rival and on its side" {
 
 test "following replays the closest match in view, and changes no result or standing" {
   // The twins make ties.
-  whole = samples.field_of([0, 6, 0, 9, 1, 0])
+  whole = samples.field_of([dancer, leaner, dancer, brutus, rock, dancer])
   for view in samples.every_view(whole.field.size) {
     played = samples.following(whole, view)
     expect played.results == whole.results and played.standings == whole.standings
