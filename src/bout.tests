@@ -1,22 +1,14 @@
-import ./entries
+import ./samples { bearer, cheat, dancer, frames_of, leaner, rock, rule_of, tumbler }
 
-fn play_out(west: Str, east: Str) -> List<Frame> {
-  field = entries.parse("West: {west}\nEast: {east}")
-  play(field[0].rule, field[1].rule)
-}
-
-fn ending(west: Str, east: Str) -> Frame { play_out(west, east).last() else panic("no frames") }
-
-const dancer = "swap diagonals"
-const leaner = "lean if touching; step closer; lift the hottest"
+fn ending(west: Str, east: Str) -> Frame { frames_of(west, east).last() else panic("no frames") }
 
 test "footwork outlasts standing still, from either side" {
-  expect ending(dancer, "plant all").winner() == Side.west
-  expect ending("plant all", dancer).winner() == Side.east
+  expect ending(dancer, rock).winner() == Side.west
+  expect ending(rock, dancer).winner() == Side.east
 }
 
 test "two lizards that lean together stand on one foot each, and outlast two that don't" {
-  frames = play_out(leaner, leaner)
+  frames = frames_of(leaner, leaner)
   side = each(Side.all)
   for frame in frames[3..] {
     lizard = frame.lizard(side)
@@ -24,11 +16,11 @@ test "two lizards that lean together stand on one foot each, and outlast two tha
     expect balance.lifted_count(lizard.on_sand()) == 3
   }
 
-  expect frames.size > play_out(dancer, dancer).size + 15
+  expect frames.size > frames_of(dancer, dancer).size + 15
 }
 
 test "a leaner topples in the minute that its rival steps aside, and is up three minutes later" {
-  frames = play_out(leaner, "step aside if leaned on; step closer; swap diagonals")
+  frames = frames_of(leaner, cheat)
   expect frames[3].west.is_leaning() and frames[3].east.steps_back == 0
   expect frames[4].east.steps_back == 1 and frames[4].west.stance.posture == :leaning_on_air
   expect frames[3..8].map(frame => frame.west.minutes_down) == [0, 1, 2, 3, 0]
@@ -36,26 +28,24 @@ test "a leaner topples in the minute that its rival steps aside, and is up three
 }
 
 test "a lizard that topples by itself brings down the one that leans on it" {
-  frames = play_out(leaner, "lift the hottest 4 if leaned on; step closer; swap diagonals")
+  frames = frames_of(leaner, tumbler)
   expect frames[4].west.just_toppled() and frames[4].east.just_toppled()
 }
 
 test "carrying a leaner is hot work" {
-  bearer = "step closer; swap diagonals"
-  expect play_out(leaner, bearer)[30].east.hottest_toe()
-    > play_out(bearer, bearer)[30].east.hottest_toe() + 50
+  expect frames_of(leaner, bearer)[30].east.hottest_toe()
+    > frames_of(bearer, bearer)[30].east.hottest_toe() + 50
 }
 
 test "the rival's shade helps, and only the west side can have it" {
-  closer = "step closer; swap diagonals"
-  frames = play_out(closer, closer)
+  frames = frames_of(bearer, bearer)
   expect frames[40].senses(:west).is_shaded and not frames[40].senses(:east).is_shaded
   expect frames[50].west.hottest_toe() + 30
-    < play_out(closer, "step aside; swap diagonals")[50].west.hottest_toe()
+    < frames_of(bearer, "step aside; swap diagonals")[50].west.hottest_toe()
 }
 
 test "what each side senses as a leaner is dropped" {
-  frames = play_out(leaner, "step aside if leaned on; step closer; lift near front and far back")
+  frames = frames_of(leaner, "step aside if leaned on; step closer; lift near front and far back")
   leaning = frames[3].senses(:west)
   bearing = frames[3].senses(:east)
   expect leaning.is_leaning and not leaning.is_leaned_on and leaning.rival_lifts == 2
@@ -116,7 +106,7 @@ test "a lizard senses its own toes, the gap, the sun and what its rival is doing
 }
 
 test "held counts the minutes on the same feet, and a fall is spent on all four" {
-  frames = play_out(
+  frames = frames_of(
     "lean if touching; step closer; lift near front and far back",
     "step aside if sun above 60; step closer; swap diagonals",
   )
@@ -127,8 +117,7 @@ test "held counts the minutes on the same feet, and a fall is spent on all four"
 // `play` claims this too, but a test can show the minute that went wrong.
 test "each lizard does what its own rule chose, before it could know its rival's move" {
   dodger = "step aside if leaned on and sun above {each(60, 68, 78)}; {leaner}"
-  field = entries.parse("Leaner: {leaner}\nDodger: {dodger}")
-  rules = each([field[0].rule, field[1].rule], [field[1].rule, field[0].rule])
+  rules = each([rule_of(leaner), rule_of(dodger)], [rule_of(dodger), rule_of(leaner)])
   frames = play(rules[0], rules[1])
   for minute in 1..frames.size {
     for side in Side.all {
@@ -153,27 +142,25 @@ fn steps_in(frames: [Frame], side: Side) -> List<Int> {
 }
 
 test "a lizard in the other's shade keeps up with it, where one that waits to lose it is late" {
-  at_crest = "step closer; swap diagonals"
-
   // Both let the rival get to the crest first.
-  frames = play_out("stay unless sun above 60; {shady}", at_crest)
+  frames = frames_of("stay unless sun above 60; {shady}", bearer)
   expect steps_in(frames, :west) == [19, 45]
   expect frames[2..].all(frame => frame.is_in_rivals_shade(:west))
 
-  late = play_out("step closer if sun above 60 and not shaded; swap diagonals", at_crest)
+  late = frames_of("step closer if sun above 60 and not shaded; swap diagonals", bearer)
   expect steps_in(late, :west) == [20, 46]
 }
 
 test "with no shade to be had, a lizard doesn't go looking for it" {
-  expect steps_in(play_out(each(dancer, leaner, shady), shady), :east) == []
-  expect steps_in(play_out(shady, "step aside; swap diagonals"), :west) == [1]
-  expect steps_in(play_out("stay unless sun above 64; {shady}", dancer), :west) == []
+  expect steps_in(frames_of(each(dancer, leaner, shady), shady), :east) == []
+  expect steps_in(frames_of(shady, "step aside; swap diagonals"), :west) == [1]
+  expect steps_in(frames_of("stay unless sun above 64; {shady}", dancer), :west) == []
 }
 
 test "a lizard after shade can't know of a step that its rival is about to take" {
   // In minute 45 only the crest is shaded, and not even that if the rival steps aside just then.
   (motion, is_shaded) = each(("stay", true), ("step aside", false))
-  frames = play_out(shady, "{motion} if sun above 70; step closer; swap diagonals")
+  frames = frames_of(shady, "{motion} if sun above 70; step closer; swap diagonals")
   expect frames[44..46].map(frame => frame.west.steps_back) == [1, 0]
   expect frames[45].is_in_rivals_shade(:west) == is_shaded
 }

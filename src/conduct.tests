@@ -1,15 +1,14 @@
-import ./entries
-import ./samples
+import ./samples { frames_of, rule_of }
 
 fn choices_in(turns: [Turn]) -> List<(Obeyed, Obeyed)> {
   turns.map(turn => (turn.motion, turn.footwork))
 }
 
 test "a lizard obeys its rule in the minute that it falls, and is down for two more" {
-  field =
-    entries.parse("A: hold if falls above 0; lean if falls below 1; lean if falls below 1\nB: hold")
+  faller = "hold if falls above 0; lean if falls below 1; lean if falls below 1"
   side = each(Side.all)
-  turns = turns_in(field[0].rule, side, bout.play(field[Int(side)].rule, field[1 - Int(side)].rule))
+  frames = if side is :west { frames_of(faller, "hold") } else { frames_of("hold", faller) }
+  turns = turns_in(rule_of(faller), side, frames)
   expect choices_in(turns[..4])
     == [(:clause(1), :no_clause), (:down, :down), (:down, :down), (:no_clause, :clause(0))]
   expect turns[..4].map(turn => turn.fell) == [true, false, false, false]

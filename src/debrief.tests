@@ -1,6 +1,7 @@
 import ./bout
-import ./entries
-import ./samples { brutus, dancer, followed_in, hottest_of, in_degrees, leaner, rock, slow_cheat }
+import ./samples {
+  brutus, dancer, followed_in, hottest_of, in_degrees, leaner, play_form, rock, slow_cheat,
+}
 import ./sand { Side }
 import ./tournament { View }
 
@@ -56,10 +57,10 @@ test "each clause has a row, in the page's words, however many there are" {
 }
 
 test "the replay's table has the followed lizard first, on either side" {
-  var played = tournament.play(entries.parse("""
-    Ida: lean if touching; step closer; lift the hottest
+  var played = play_form("""
+    Ida: {leaner}
     Sly: step aside if leaned on; step closer; swap diagonals if heat above 31
-    """))
+    """)
   side = each(Side.all)
   played.follow(View { entrant: 1, side })
   (title, some(rest)) = replay(followed_in(played)).cut('\n') else panic("it has no rows")

@@ -1,13 +1,6 @@
-import ./entries
 import ./rule { Rule }
-import ./samples { hottest_of, in_degrees }
-
-const leaner = "lean if touching; step closer; lift the hottest"
-const brutus = "step aside if leaned on and heat above 44; {leaner}"
-
-fn frames_of(west: Str, east: Str) -> List<Frame> {
-  field = entries.parse("West: {west}\nEast: {east}")
-  bout.play(field[0].rule, field[1].rule)
+import ./samples {
+  bearer, brutus, cheat, flopper, frames_of, hottest_of, in_degrees, leaner, play_form, wary_leaner,
 }
 
 test "a late betrayal is fatal, and is placed in the minute of the step" {
@@ -19,17 +12,14 @@ test "a late betrayal is fatal, and is placed in the minute of the step" {
 }
 
 test "an early betrayal isn't blamed for a defeat an hour later" {
-  frames = frames_of(
-    "step aside if leaned on; step closer; swap diagonals",
-    "lean if touching and falls below 1; step closer; lift the hottest",
-  )
+  frames = frames_of(cheat, wary_leaner)
   expect frames[frames.size - 1].winner() == Side.west
   expect by_minute(frames)[4] == [:betrays(:west)]
   expect fatal_betrayal(frames) is none
 }
 
 test "a fall that's nobody else's doing isn't a betrayal" {
-  all = by_minute(frames_of("lean", "lift near front and near back"))
+  all = by_minute(frames_of(flopper, "lift near front and near back"))
   expect all[1] == [:leans_on_air(:west), :overbalances(:east)]
 }
 
@@ -46,7 +36,7 @@ test "every fall has its incident, after the start" (west: Rule, east: Rule) {
 }
 
 test "the last caption names the diver, the winner and their figures" {
-  played = tournament.play(entries.parse("Rock: plant all\nDancer: swap diagonals"))
+  played = play_form("Rock: plant all\nDancer: swap diagonals")
   last = played.replay[played.replayed.minutes]
   rock = last.lizard(if played.replayed_name(:west) == "Rock" { :west } else { :east })
   words = dive_caption(played, last)
@@ -59,7 +49,7 @@ test "the last caption names the diver, the winner and their figures" {
 }
 
 test "at eleven, a caption compares the open sand with a footprint" {
-  played = tournament.play(entries.parse("A: {leaner}\nB: {leaner}"))
+  played = samples.duel(leaner, leaner)
   expect by_minute(played.replay)[60] == [:eleven_oclock]
 
   var open = sand.at_start(open_crest)
@@ -198,7 +188,7 @@ test "the captions are right for any two rules" (ann: Rule, bob: Rule) {
 }
 
 test "the shade isn't called lost while the lizard can still step back into it" {
-  frames = frames_of("step closer unless shaded; swap diagonals", "step closer; swap diagonals")
+  frames = frames_of("step closer unless shaded; swap diagonals", bearer)
   expect frames[44..47].map(frame => frame.is_in_rivals_shade(:west)) == [true, false, true]
   expect not by_minute(frames).any(news => news.has(:loses_shade))
 }

@@ -1,7 +1,7 @@
 // These tests run the real main on a simulated machine.
 import server/scenarios { CommandResult, read_file, read_file_bytes, run_command, write_file }
 import ./cases
-import ./samples
+import ./samples { leaner, play_form }
 
 const duel = "Rock: plant all\nDancer: swap diagonals\n"
 
@@ -72,12 +72,12 @@ test "the page is saved where it's asked for, but never over a form" with scenar
 test "what's saved and printed is the championship of every form, in place of any old page"
     with scenarios {
   with_tool(() => {
-    late = "Leaner: lean if touching; step closer; lift the hottest"
+    late = "Leaner: {leaner}"
     write_file("late", late)
-    played = tournament.play(entries.parse("{duel}{late}"))
+    played = play_form("{duel}{late}")
 
     // A page prints rules and a sample entry, but that doesn't make it a form.
-    old_page = each("", "<svg>yesterday's news", page.render(tournament.play(entries.parse(duel))))
+    old_page = each("", "<svg>yesterday's news", page.render(play_form(duel)))
     write_file("sports-page.svg", old_page)
     expect run_command("--no-roster duel late").stdout.starts_with(standings.as_text(played))
     expect read_file("sports-page.svg") == page.render(played)
@@ -244,7 +244,7 @@ test "the page follows the lizard that's named, whatever the case and spacing" w
     ),
   )
   with_tool(() => {
-    whole = tournament.play(entries.parse("{roster}{duel}"))
+    whole = play_form("{roster}{duel}")
     expect run_command("duel {arguments}").stdout.starts_with(standings.as_text(whole))
     expect read_file("sports-page.svg") == page.render(samples.following(whole, view))
   })
@@ -290,7 +290,7 @@ test "a view with no match in it is refused, and nothing is saved" with scenario
 
 // The roster is chosen for a good replay, which a change to the sand or the toes could spoil.
 test "the house roster's closest match is won by a betrayal" {
-  played = tournament.play(entries.parse(roster))
+  played = play_form(roster)
   expect played.replayed_name(:west) == "Trusting Tom" and played.replayed_name(:east) == "Brutus"
   expect played.replayed.winner is some(:east) and played.replayed.east.betrayals == 1
 }

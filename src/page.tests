@@ -1,7 +1,7 @@
 import html
 import ./entries
 import ./incidents
-import ./samples { brutus, dancer, in_degrees, leaner, rock }
+import ./samples { brutus, cheat, dancer, dead_heat, form_of, in_degrees, leaner, play_form, rock }
 import ./sand
 import ./standings
 import ./toes
@@ -20,12 +20,12 @@ fn printed(svg: Str) -> Text {
 
 const form = """
   Rock: plant all
-  Leaner & <Son>: lean if touching; step closer; lift the hottest
-  Cheat: step aside if leaned on; step closer; swap diagonals
+  Leaner & <Son>: {leaner}
+  Cheat: {cheat}
   """
 
 test "each row of the standings has its lizard's name, rule and figures" {
-  played = tournament.play(entries.parse(form))
+  played = play_form(form)
   text = printed(render(played))
   for row in played.standings {
     entrant = played.field[row.entrant]
@@ -35,7 +35,7 @@ test "each row of the standings has its lizard's name, rule and figures" {
 }
 
 test "the grid has every result, in its west lizard's row and its east lizard's column" {
-  played = tournament.play(entries.parse(form))
+  played = play_form(form)
   order = played.standings.map(row => row.entrant)
   var grid = "|{order.map(east => played.name(east)).join("|")}|"
   for west in order {
@@ -56,13 +56,10 @@ test "the entry that readers are shown is a legal one" {
 }
 
 test "a dead heat is reported as one, and both lizards dive" {
-  played = tournament.play(entries.parse("""
-    A: hold if sun above 67; swap diagonals if held above 1
-    B: hold if sun above 67; swap diagonals if held above 0
-    """))
+  played = samples.duel(dead_heat.0, dead_heat.1)
   minutes = played.replayed.minutes
   text = printed(render(played))
-  expect text.contains("|Dead heat on the dune!|A and B dive as one; ")
+  expect text.contains("|Dead heat on the dune!|Ann and Bob dive as one; ")
   expect text.contains("|{minutes}′ A dead heat! Both dive together, ")
   expect text.contains("|D {minutes}′|") and text.count("DIVE!") == 2
 }
@@ -192,27 +189,28 @@ test "names that are written from the right never change places with a name or a
   rules = samples.cast + [clumsy]
   for index, first in rules {
     for second in rules[index..] {
-      played = tournament.play(entries.parse("א: {first}\nב: {second}"))
+      played = play_form("א: {first}\nב: {second}")
       expect prose(played).filter(words => is_reordered(words)) == []
     }
   }
 }
 
+const hebrew_names: List<Text> = ["א", "ב", "ג", "ד", "ה"]
+
 test "nor do the names that share a title" {
-  lines = ["א", "ב", "ג", "ד", "ה"][..each(3, 5)].map(name => "{name}: swap diagonals")
-  played = tournament.play(entries.parse(lines.join("\n")))
+  played = play_form(form_of(hebrew_names[..each(3, 5)], dancer))
   expect played.standings.all(row => row.rank == 1)
   expect prose(played).filter(words => is_reordered(words)) == []
 }
 
 test "nor do the names that share last place" {
-  lines = ["א", "ב", "ג", "ד", "ה"][..each(2, 3, 5)].map(name => "{name}: hold")
-  played = tournament.play(entries.parse("Dancer: swap diagonals\n{lines.join("\n")}"))
+  last = form_of(hebrew_names[..each(2, 3, 5)], "hold")
+  played = play_form("Dancer: {dancer}\n{last}")
   expect prose(played).filter(words => is_reordered(words)) == []
 }
 
 test "nor do those of a followed lizard and its rival" {
-  whole = tournament.play(entries.parse("א: plant all\nב: swap diagonals\nג: lean"))
+  whole = play_form("א: plant all\nב: swap diagonals\nג: lean")
   for view in samples.every_view(3) {
     expect prose(samples.following(whole, view)).filter(words => is_reordered(words)) == []
   }
@@ -222,10 +220,10 @@ test "nor do those of a followed lizard and its rival" {
 // written from the right.
 test "the words of a Hebrew or Arabic name aren't moved onto each other in the story" {
   (first, second) = each(("אבי כהן הגדול", "محمد بن علي"), ("אבי 2", "Brutus"))
-  played = tournament.play(entries.parse("""
-    {first}: lean if touching; step closer; lift the hottest
-    {second}: step aside if leaned on and heat above 43; lean if touching; step closer; lift the hottest
-    """))
+  played = play_form("""
+    {first}: {leaner}
+    {second}: step aside if leaned on and heat above 43; {leaner}
+    """)
   lines = story(played, 300).parts.map(part => part.text())
   expect lines.any(line => line.contains("אבי")) and lines.any(line => line.contains(" dx="))
   for line in lines.filter(line => line.contains(" dx=")) {

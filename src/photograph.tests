@@ -1,17 +1,9 @@
 import html
 import ./debrief
-import ./entries
 import ./page
-import ./samples { hottest_of, in_degrees }
+import ./samples { brutus, hottest_of, in_degrees, leaner }
 import ./tournament { View }
 import ./viewer { Mark, Viewer }
-
-fn treachery() -> Tournament {
-  tournament.play(entries.parse("""
-    Tom: lean if touching; step closer; lift the hottest
-    Brutus: step aside if leaned on and heat above 44; lean if touching; step closer; lift the hottest
-    """))
-}
 
 // Plays the SVG's `display` animations as a browser would, and returns the text that's seen at a
 // fraction of the way through.
@@ -32,7 +24,7 @@ fn seen_at(column: Column, time: F64) -> List<Text> {
 }
 
 test "at any time there's one reading for each lizard, and it's that minute's" {
-  played = treachery()
+  played = samples.duel(leaner, brutus)
   board = scoreboard(played, Film(played.replay))
   var minute = 0
   for step in 0..=20 {
@@ -48,7 +40,7 @@ test "at any time there's one reading for each lizard, and it's that minute's" {
 }
 
 test "the betrayal's caption is up in the minute of the betrayal, and not before" {
-  played = treachery()
+  played = samples.duel(leaner, brutus)
   film = Film(played.replay)
   fall = played.replay.find_where(frame => frame.west.is_down()) else panic("nobody fell")
   board = scoreboard(played, film)
@@ -57,17 +49,17 @@ test "the betrayal's caption is up in the minute of the betrayal, and not before
   for step in 0..20 {
     time = F64(step) / 20.0
     minute = seen_at(board, time)[5].trim_prefix("minute ").to_int() else panic("no minute")
-    is_up = seen_at(column, time)[0].starts_with("{fall}′ THE FATAL BETRAYAL. Brutus steps aside.")
+    is_up = seen_at(column, time)[0].starts_with("{fall}′ THE FATAL BETRAYAL. Bob steps aside.")
     if minute < fall { expect not is_up }
     if is_up and minute == fall { sightings += 1 }
   }
 
   expect sightings > 0
-  expect seen_at(column, 0.99)[0].starts_with("{played.replayed.minutes}′ Tom dives, ")
+  expect seen_at(column, 0.99)[0].starts_with("{played.replayed.minutes}′ Ann dives, ")
 }
 
 test "the scoreboard says what each lizard is doing" {
-  frames = treachery().replay
+  frames = samples.duel(leaner, brutus).replay
   expect status(frames[0], :west) == "30.00° · standing · 0 feet up"
   bearer = Frame { ..frames[3], west: frames[2].west }
   expect status(bearer, :west).ends_with(" · leaned on · 2 feet up")
@@ -207,7 +199,7 @@ test "where nothing moves, the page is as at the fatal betrayal, or else the las
 }
 
 test "the key shows the dots that the picture uses for each temperature" {
-  shown = Viewer(page.render(treachery()))
+  shown = Viewer(page.render(samples.duel(leaner, brutus)))
   marks = shown.seen_at(none)
   start = marks.find_where(mark => mark.words() == "Sand") else panic("no key")
   entries = marks[start..start + 14].map(mark => {

@@ -1,19 +1,10 @@
-import ./entries
 import ./page
-import ./samples
+import ./samples { cheat, frames_of, leaner }
 import ./viewer { Mark, Spot, Viewer, numbers }
-
-fn betrayal() -> List<Frame> {
-  field = entries.parse("""
-    A: lean if touching; step closer; lift the hottest
-    B: step aside if leaned on; step closer; swap diagonals
-    """)
-  bout.play(field[0].rule, field[1].rule)
-}
 
 test "a foot is drawn on its spot just when it's on the sand" {
   side = each(Side.all)
-  for frame in betrayal() {
+  for frame in frames_of(leaner, cheat) {
     for foot in Foot.all {
       ankle = pose_in(frame, side).ankle(foot)
       is_on_spot = ankle == Point { x: foot.x * zoom, y: -foot.y * zoom }
@@ -23,7 +14,7 @@ test "a foot is drawn on its spot just when it's on the sand" {
 }
 
 test "each foot's dots follow its own temperature" {
-  frames = betrayal()
+  frames = frames_of(leaner, cheat)
   film = Film(frames)
   side = each(Side.all)
   foot = each(Foot.all)
@@ -33,7 +24,7 @@ test "each foot's dots follow its own temperature" {
 }
 
 test "only the loser goes under" {
-  frames = betrayal()
+  frames = frames_of(leaner, cheat)
   expect frames[frames.size - 1].winner() == Side.east
   expect draw(Film(frames), frames, :west).0.text().contains("values='1 1;1 1;0 0;0 0'")
   expect draw(Film(frames), frames, :east).0.text().contains("values='-1 1;-1 1'")

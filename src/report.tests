@@ -1,16 +1,14 @@
-import ./entries
 import ./samples {
-  brutus, cast, dancer, flopper, hottest_of, in_degrees, leaner, name_on, rock, slow_cheat,
+  brutus, cast, cheat, dancer, flopper, hottest_of, in_degrees, leaner, name_on, play_form, rock,
+  slow_cheat,
 }
 import ./sand { Side }
 import ./tournament { View }
 
-fn play_form(form: Str) -> Tournament { tournament.play(entries.parse(form)) }
-
 test "a report of treachery gives the figures of the matches" {
   played = play_form("""
-    Tom: lean if touching; step closer; lift the hottest
-    Brutus: step aside if leaned on and heat above 44; lean if touching; step closer; lift the hottest
+    Tom: {leaner}
+    Brutus: {brutus}
     """)
   fall = played.replay.find_where(frame => frame.west.is_down()) else panic("nobody fell")
   margin = degrees(played.replayed.margin)
@@ -295,8 +293,8 @@ test "the report goes with the match in view, which is the day's closest only if
 // A browser reads "אב. גד" as one phrase from the right, and so prints the second name first.
 test "the faller and the traitor don't change places when their names are in Hebrew" {
   played = play_form("""
-    אב: lean if touching; step closer; lift the hottest
-    גד: step aside if leaned on; step closer; swap diagonals
+    אב: {leaner}
+    גד: {cheat}
     """)
   words = paragraphs(played)[2]
   expect words.contains("all by אב.") and not words.contains("אב. גד")

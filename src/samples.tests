@@ -47,9 +47,26 @@ pub const cast: List<Text> = [
   one_time_traitor,
 ]
 
-pub fn duel(ann: Str, bob: Str) -> Tournament {
-  tournament.play(entries.parse("Ann: {ann}\nBob: {bob}"))
+// These two draw when the first has the west side.
+pub const dead_heat: (Text, Text) = (
+  "hold if sun above 67; swap diagonals if held above 1",
+  "hold if sun above 67; swap diagonals if held above 0",
+)
+
+pub fn rule_of(wording: Str) -> Rule { entries.parse("Ann: {wording}")[0].rule }
+
+// Plays one match.
+pub fn frames_of(west: Str, east: Str) -> List<Frame> { bout.play(rule_of(west), rule_of(east)) }
+
+// Plays the championship of the lizards that a form enters.
+pub fn play_form(form: Str) -> Tournament { tournament.play(entries.parse(form)) }
+
+// Returns a form that enters each of these names with the same rule.
+pub fn form_of(names: [Text], wording: Str) -> Text {
+  names.map(name => "{name}: {wording}").join("\n")
 }
+
+pub fn duel(ann: Str, bob: Str) -> Tournament { play_form("Ann: {ann}\nBob: {bob}") }
 
 pub fn duel_of(ann: Rule, bob: Rule) -> Tournament {
   tournament.play([
@@ -61,7 +78,7 @@ pub fn duel_of(ann: Rule, bob: Rule) -> Tournament {
 // Plays a field with these rules, whose lizards are named L0, L1 and so on.
 pub fn field_of(rules: [Text]) -> Tournament {
   lines = List.filled_by(rules.size, index => "L{index}: {rules[index]}")
-  tournament.play(entries.parse(lines.join("\n")))
+  play_form(lines.join("\n"))
 }
 
 // This is more lizards than fit across the grid of results.
@@ -109,10 +126,7 @@ pub const pictured: List<(Text, Text)> = [
   (leaner, slow_cheat),
   (leaner, tumbler),
   (acrobat, bearer),
-  (
-    "hold if sun above 67; swap diagonals if held above 1",
-    "hold if sun above 67; swap diagonals if held above 0",
-  ),
+  dead_heat,
 ]
 
 // Returns the frame for a shot of the replay. The last is seen again, for the dive.

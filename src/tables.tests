@@ -1,19 +1,14 @@
 import markup
-import ./entries
-import ./samples { measured }
+import ./samples { form_of, measured, play_form }
 import ./viewer { Mark, Viewer }
 
 const table_width = 1120
-
-fn field_named(names: [Text]) -> Tournament {
-  tournament.play(entries.parse(names.map(name => "{name}: hold").join("\n")))
-}
 
 fn viewer_of(table: Column) -> Viewer { Viewer("<svg>{Html.join(table.parts).text()}</svg>") }
 
 test "a long name runs on to further lines above its column" {
   names = List.filled_by(8, index => "L{index}") + ["Sir Reginald Featherstonehaugh the Third"]
-  shown = viewer_of(results(field_named(names), table_width))
+  shown = viewer_of(results(play_form(form_of(names, "hold")), table_width))
   headings = shown.seen_at(none)
     .filter(mark => mark.is_a("text", [("font-size", "13"), ("text-anchor", "middle")]))
   expect headings[8..].map(mark => mark.words())
@@ -70,10 +65,9 @@ fn check_rows(lines: [Mark], table: Column) {
 
 // Checks both tables for a field of short names, and long ones that repeat these letters.
 fn check_tables(letters: Str, repeats: Int, count: Size) {
-  played = field_named(List.filled_by(count, index => {
-    "J{"1".repeat(index)} {letters.repeat(index % 3 * repeats)}"
-  }))
-
+  entered =
+    List.filled_by(count, index => "J{"1".repeat(index)} {letters.repeat(index % 3 * repeats)}")
+  played = play_form(form_of(entered, "hold"))
   names = played.standings.map(row => Text(played.name(row.entrant)))
 
   table = league(played, table_width)

@@ -1,21 +1,21 @@
 import ./rule { Rule }
-import ./samples { brutus, dancer, leaner, rock }
+import ./samples { brutus, cheat, dancer, leaner, play_form, rock }
 
 const form = """
   Rock: plant all
   Dancer: swap diagonals
-  Leaner: lean if touching; step closer; lift the hottest
-  Cheat: step aside if leaned on; step closer; swap diagonals
+  Leaner: {leaner}
+  Cheat: {cheat}
   """
 
 test "every lizard meets every other once from each side" {
-  results = play(entries.parse(form)).results
+  results = play_form(form).results
   expect results.map(result => "{result.west.entrant}{result.east.entrant}").join(" ")
     == "01 02 03 10 12 13 20 21 23 30 31 32"
 }
 
 test "a betrayal is counted for the one that steps aside, and the fall for the other" {
-  results = play(entries.parse(form)).results
+  results = play_form(form).results
   result = results.first_where(r => r.west.entrant == 2 and r.east.entrant == 3) else panic("none")
   expect result.winner == Side.east
   expect result.east.betrayals > 0 and result.east.betrayals == result.west.falls
@@ -23,7 +23,7 @@ test "a betrayal is counted for the one that steps aside, and the fall for the o
 }
 
 test "twins split their matches, and share first place" {
-  standings = play(entries.parse("A: swap diagonals\nB: swap diagonals")).standings
+  standings = samples.duel(dancer, dancer).standings
   expect standings == [
     Standing { entrant: 0, rank: 1, won: 1, lost: 1 },
     Standing { entrant: 1, rank: 1, won: 1, lost: 1 },
@@ -75,7 +75,7 @@ test "a view has its lizard's matches, against its rival and on its side" {
     (View { entrant: 1, rival: 3 }, "13 31"),
     (View { entrant: 1, rival: 3, side: Side.east }, "31"),
   )
-  matches = view.matches(play(entries.parse(form)).results)
+  matches = view.matches(play_form(form).results)
   expect matches.map(result => "{result.west.entrant}{result.east.entrant}").join(" ") == pairings
 }
 
