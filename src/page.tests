@@ -1,7 +1,6 @@
 import html
 import ./entries
-import ./incidents
-import ./samples { brutus, cheat, dancer, dead_heat, form_of, in_degrees, leaner, play_form, rock }
+import ./samples { brutus, cheat, dancer, dead_heat, in_degrees, leaner, play_form, rock }
 import ./sand
 import ./standings
 import ./toes
@@ -156,64 +155,6 @@ test "the page has the totals, the whole report, and the laws as they're played"
   expect text.contains(" {report.headline(played)} {report.subhead(played)} ")
   expect text.contains(" {report.paragraphs(played).join(" ")} ")
   expect text.contains(" a toe reaches 45°, ") and text.contains(" A fall means 3 minutes ")
-}
-
-// Returns the headlines, the story and each minute's caption, however they're broken into lines.
-fn prose(played: Tournament) -> List<Text> {
-  var all: List<Text> = [report.headline(played), report.subhead(played)]
-  all.append(report.paragraphs(played))
-  all.push(incidents.dive_caption(played, played.replay[played.replayed.minutes]))
-  for minute, news in incidents.by_minute(played.replay) {
-    all.push(news.map(incident => incidents.caption(played, minute, incident)).join(" "))
-  }
-
-  all
-}
-
-// A browser prints a name or a figure to the left of a right-to-left name that it follows, unless
-// there's an English word between them.
-fn is_reordered(words: Str) -> Bool {
-  var is_after_name = false
-  for c in words.chars {
-    is_name = c is 'א'..='ה'
-    if is_after_name and (is_name or c.is_digit()) { return true }
-    if is_name { is_after_name = true }
-    if c.lower_ascii() is 'a'..='z' { is_after_name = false }
-  }
-
-  false
-}
-
-test "names that are written from the right never change places with a name or a figure" {
-  clumsy = "step aside if leaned on; lift the hottest 3 if leaned on; step closer; swap diagonals"
-  rules = samples.cast + [clumsy]
-  for index, first in rules {
-    for second in rules[index..] {
-      played = play_form("א: {first}\nב: {second}")
-      expect prose(played).filter(words => is_reordered(words)) == []
-    }
-  }
-}
-
-const hebrew_names: List<Text> = ["א", "ב", "ג", "ד", "ה"]
-
-test "nor do the names that share a title" {
-  played = play_form(form_of(hebrew_names[..each(3, 5)], dancer))
-  expect played.standings.all(row => row.rank == 1)
-  expect prose(played).filter(words => is_reordered(words)) == []
-}
-
-test "nor do the names that share last place" {
-  last = form_of(hebrew_names[..each(2, 3, 5)], "hold")
-  played = play_form("Dancer: {dancer}\n{last}")
-  expect prose(played).filter(words => is_reordered(words)) == []
-}
-
-test "nor do those of a followed lizard and its rival" {
-  whole = play_form("א: plant all\nב: swap diagonals\nג: lean")
-  for view in samples.every_view(3) {
-    expect prose(samples.following(whole, view)).filter(words => is_reordered(words)) == []
-  }
 }
 
 // A browser moves a piece of text by `dx` to the right, and so onto the word before it if that was

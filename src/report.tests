@@ -1,6 +1,6 @@
 import ./samples {
-  brutus, cast, cheat, dancer, flopper, hottest_of, in_degrees, leaner, name_on, play_form, rock,
-  slow_cheat,
+  brutus, cast, cheat, dancer, flopper, form_of, hottest_of, in_degrees, leaner, name_on, play_form,
+  rock, slow_cheat,
 }
 import ./sand { Side }
 import ./tournament { View }
@@ -287,6 +287,64 @@ test "the report goes with the match in view, which is the day's closest only if
     check_the_replay(played, story[2], is_days_closest)
     expect story[3..] == paragraphs(whole)[2..]
     expect "{subhead(played)} {story.join(" ")}".contains("closest") == is_days_closest
+  }
+}
+
+// Returns the headlines, the story and each minute's caption, however they're broken into lines.
+fn prose(played: Tournament) -> List<Text> {
+  var all: List<Text> = [headline(played), subhead(played)]
+  all.append(paragraphs(played))
+  all.push(incidents.dive_caption(played, played.replay[played.replayed.minutes]))
+  for minute, news in incidents.by_minute(played.replay) {
+    all.push(news.map(incident => incidents.caption(played, minute, incident)).join(" "))
+  }
+
+  all
+}
+
+// A browser prints a name or a figure to the left of a right-to-left name that it follows, unless
+// there's an English word between them.
+fn is_reordered(words: Str) -> Bool {
+  var is_after_name = false
+  for c in words.chars {
+    is_name = c is 'א'..='ה'
+    if is_after_name and (is_name or c.is_digit()) { return true }
+    if is_name { is_after_name = true }
+    if c.lower_ascii() is 'a'..='z' { is_after_name = false }
+  }
+
+  false
+}
+
+test "names that are written from the right never change places with a name or a figure" {
+  clumsy = "step aside if leaned on; lift the hottest 3 if leaned on; step closer; swap diagonals"
+  rules = samples.cast + [clumsy]
+  for index, first in rules {
+    for second in rules[index..] {
+      played = play_form("א: {first}\nב: {second}")
+      expect prose(played).filter(words => is_reordered(words)) == []
+    }
+  }
+}
+
+const hebrew_names: List<Text> = ["א", "ב", "ג", "ד", "ה"]
+
+test "nor do the names that share a title" {
+  played = play_form(form_of(hebrew_names[..each(3, 5)], dancer))
+  expect played.standings.all(row => row.rank == 1)
+  expect prose(played).filter(words => is_reordered(words)) == []
+}
+
+test "nor do the names that share last place" {
+  last = form_of(hebrew_names[..each(2, 3, 5)], "hold")
+  played = play_form("Dancer: {dancer}\n{last}")
+  expect prose(played).filter(words => is_reordered(words)) == []
+}
+
+test "nor do those of a followed lizard and its rival" {
+  whole = play_form("א: plant all\nב: swap diagonals\nג: lean")
+  for view in samples.every_view(3) {
+    expect prose(samples.following(whole, view)).filter(words => is_reordered(words)) == []
   }
 }
 
