@@ -1,6 +1,160 @@
 import markup
-import ./samples { form_of, measured, play_form }
+import ./page
+import ./samples {
+  brutus, cheat, dancer, dead_heat, form_of, in_degrees, leaner, measured, play_form, rock,
+}
+import ./sand { Side }
+import ./tournament { View }
 import ./viewer { Mark, Viewer }
+
+// Returns the page's text below one title, and above the next.
+fn section(shown: Viewer, title: Str, next_title: Str = "") -> List<Mark> {
+  var texts = List<Mark>(), has_begun = false
+  for mark in take shown.seen_at(none) {
+    if not mark.is_a("text") { continue }
+    if has_begun and mark.words() == next_title { break }
+    if has_begun { texts.push(mark) } else { has_begun = mark.words() == title }
+  }
+
+  expect has_begun
+  texts
+}
+
+const grid_title = "Every match, from both sides of the crest"
+
+fn league_in(shown: Viewer) -> List<Mark> { section(shown, "Final standings", grid_title) }
+fn grid_in(shown: Viewer) -> List<Mark> { section(shown, grid_title) }
+
+// Returns pieces of text in order, each between bars.
+fn reading(marks: [Mark]) -> Text { "|{marks.map(mark => mark.words()).join("|")}|" }
+
+// Returns what's printed level with a row's name and in line with a column's heading.
+fn cell(marks: [Mark], row: Mark, column: Mark) -> Mark? {
+  marks.first_where(mark => mark.anchor().is_at(column.anchor().x, row.anchor().y))
+}
+
+const form = """
+  Rock: plant all
+  Leaner & <Son>: {leaner}
+  Cheat: {cheat}
+  """
+
+test "each row of the standings reads across as rank, name, rule and figures" {
+  played = play_form(form)
+  shown = Viewer(page.render(played))
+  text = reading(league_in(shown))
+  for row in played.standings {
+    entrant = played.field[row.entrant]
+    figures = standings.figures(row).join("|")
+    expect text.contains("|{row.rank}|{entrant.name}|{entrant.wording}|{figures}|")
+  }
+}
+
+test "each figure in the standings is under its own heading, on the page and in the terminal" {
+  played = samples.whole_cast()
+  shown = Viewer(page.render(played))
+  league = league_in(shown)
+  lines = standings.as_text(played).lines().map(line => line.words().list().join(" "))
+  expect lines.size == played.field.size + 1
+    and lines[0] == "Lizard P W D L Pts Heat diff Falls Betrayals"
+  for place, row in played.standings {
+    sign = if row.heat_difference > 0 { "+" } else if row.heat_difference < 0 { "-" } else { "" }
+    figures: List<(Text, Text)> = [
+      ("P", "{2 * (played.field.size - 1)}"),
+      ("W", "{row.won}"),
+      ("D", "{row.drawn}"),
+      ("L", "{row.lost}"),
+      ("Pts", "{2 * row.won + row.drawn}"),
+      ("Heat diff", "{sign}{in_degrees(row.heat_difference.abs())}"),
+      ("Falls", "{row.falls}"),
+      ("Betrayals", "{row.betrayals}"),
+    ]
+    expect lines[place + 1] == "{row.rank} L{row.entrant} {figures.map(pair => pair.1).join(" ")}"
+
+    name = viewer.the_one(league, mark => mark.words() == "L{row.entrant}")
+    for (label, figure) in figures {
+      column = viewer.the_one(league, mark => mark.words() == label)
+      expect cell(league, name, column) is some(found) and found.words() == figure
+    }
+  }
+}
+
+test "lizards that are level are printed with the same rank" {
+  played = samples.field_of([rock, dancer, dancer])
+  shown = Viewer(page.render(played))
+  text = reading(league_in(shown))
+  expect text.contains("|1|L1|") and text.contains("|1|L2|") and text.contains("|3|L0|")
+  expect standings.as_text(played).lines()[1..].map(line => line[..1]) == ["1", "1", "3"]
+}
+
+test "the grid has its rows and columns in standings order, and nothing but their results" {
+  played = play_form(form)
+  order = played.standings.map(row => row.entrant)
+  var grid = "|{order.map(east => played.name(east)).join("|")}|"
+  for west in order {
+    grid.add("{played.name(west)}|")
+    for east in order.filter(east => east != west) {
+      result = played.results.first_where(r => r.west.entrant == west and r.east.entrant == east)
+        else panic("unplayed")
+      letter = if result.winner is some(:west) { "W" } else { "L" }
+      grid.add("{letter} {toes.degrees(result.margin)} {result.minutes}′|")
+    }
+  }
+
+  shown = Viewer(page.render(played))
+  expect reading(grid_in(shown)).ends_with(grid)
+}
+
+test "a grid that's cut into strips has each result under and beside the right names" {
+  played = samples.whole_cast()
+  shown = Viewer(page.render(played))
+  grid = grid_in(shown)
+  strips = grid.split_where(mark => mark.words() == "West, against east:")[1..]
+  expect strips.size == 2
+  for result in played.results {
+    figures = "{in_degrees(result.margin)} {result.minutes}′"
+    expected = match result.winner {
+      some(:west) => "W {figures}"
+      some(:east) => "L {figures}"
+      none => "D {result.minutes}′"
+    }
+
+    var found = List<(Text, Bool)>()
+    for strip in strips {
+      named = strip.filter(mark => mark.get("font-size") == "13")
+      row = viewer.the_one(named, mark => {
+        mark.words() == "L{result.west.entrant}" and mark.get("text-anchor") == "start"
+      })
+
+      column = named.first_where(mark => {
+        mark.words() == "L{result.east.entrant}" and mark.get("text-anchor") == "middle"
+      }) else continue
+
+      if cell(strip, row, column) is some(mark) {
+        found.push((mark.words(), mark.get("fill") == typeset.red))
+      }
+    }
+
+    expect found == [(expected, result == played.replayed)]
+  }
+}
+
+test "a dead heat has its length in the grid, and no margin" {
+  played = samples.duel(dead_heat.0, dead_heat.1)
+  shown = Viewer(page.render(played))
+  expect reading(grid_in(shown)).contains("|Ann|D {played.replayed.minutes}′|")
+}
+
+test "the result in red is the replayed one, when that isn't the day's closest" {
+  whole = samples.field_of([dancer, leaner, brutus])
+  played = samples.following(whole, View { entrant: 0, rival: 1, side: Side.east })
+  result = played.replayed
+  expect result != whole.replayed and result.winner is some(:west)
+  shown = Viewer(page.render(played))
+  grid = grid_in(shown)
+  expect viewer.the_one(grid, mark => mark.get("fill") == typeset.red).words()
+    == "W {in_degrees(result.margin)} {result.minutes}′"
+}
 
 const table_width = 1120
 
