@@ -1,4 +1,5 @@
 import ./rule { Rule }
+import ./samples { brutus, frames_of, leaner }
 
 const three_shots = Film {
   shots: [
@@ -47,4 +48,12 @@ test "shots don't overlap, and each caption stays long enough to read" (west: Ru
       caption_ends = shot.start
     }
   }
+}
+
+test "the film lingers on a fatal betrayal and on the dive, for a twentieth of its length or more" {
+  frames = frames_of(leaner, brutus)
+  film = Film(frames)
+  fall = frames.find_where(frame => frame.west.is_down()) else panic("nobody fell")
+  expect film.shots[fall + 1].start - film.shots[fall].start > film.length / 20
+  expect film.length - film.shots[frames.size].start > film.length / 20
 }
