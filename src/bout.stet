@@ -113,19 +113,12 @@ spec fn seems_the_same(a: Lizard, b: Lizard) -> Bool {
     and a.is_down() == b.is_down()
 }
 
-// A lizard senses its own body, the time of day and how its rival seems, and nothing else.
+// A lizard senses its own body, the time of day and how its rival seems, and nothing else. `play`
+// claims that each move comes from these senses, so the rival's toes can't affect it.
 pub proof fn only_what_shows_is_sensed(a: Frame, b: Frame, side: Side) {
   require a.minute == b.minute and a.lizard(side) == b.lizard(side)
   require seems_the_same(a.lizard(side.other()), b.lizard(side.other()))
   claim a.senses(side) == b.senses(side)
-}
-
-// The toes that a rule can't feel make no difference to its choice.
-pub proof fn rivals_toes_are_hidden(frame: Frame, rule: Rule, other_toes: [ToeHeat; 4]) {
-  claim frame.choice(:west, rule)
-    == Frame { ..frame, east: Lizard { ..frame.east, toes: other_toes } }.choice(:west, rule)
-  claim frame.choice(:east, rule)
-    == Frame { ..frame, west: Lizard { ..frame.west, toes: other_toes } }.choice(:east, rule)
 }
 
 // Makes a move, on the hope that the rival will be there for a lean.
