@@ -45,8 +45,8 @@ test "the clauses reported for a minute are enough to give its move" (west: Rule
   }
 }
 
-// Counts a minute at a time in the ticket's words. The rows are the clauses, then no motion, no
-// footwork and down.
+// Counts Obeyed, Overruled and Falls a minute at a time, as "Following a lizard" in README.md
+// defines them. The rows are the clauses, then no motion, no footwork and down.
 fn add_match(edit rows: List<Tally>, own: Rule, side: Side, frames: [Frame]) {
   for minute in 1..frames.size {
     after = frames[minute].lizard(side)

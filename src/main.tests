@@ -37,6 +37,8 @@ test "each of the owner's examples prints just what it gives, and changes no fil
   })
 }
 
+// Entering lizards
+
 test "the house roster plays, with any lizards that are entered" with scenarios {
   with_tool(() => {
     house = run_command("")
@@ -47,6 +49,13 @@ test "the house roster plays, with any lizards that are entered" with scenarios 
   })
 }
 
+// The roster is chosen for a good replay, which a change to the sand or the toes could spoil.
+test "the house roster's closest match is won by a betrayal" {
+  played = play_form(roster)
+  expect played.replayed_name(:west) == "Trusting Tom" and played.replayed_name(:east) == "Brutus"
+  expect played.replayed.winner is some(:east) and played.replayed.east.betrayals == 1
+}
+
 test "a field of one's own" with scenarios {
   with_tool(() => {
     rows = run_command("--no-roster duel").stdout.lines().map(line => line.words().list().join(" "))
@@ -54,6 +63,75 @@ test "a field of one's own" with scenarios {
     expect rows[1].starts_with("1 Dancer 2 2 0 0 4 +") and rows[2].starts_with("2 Rock 2 0 0 2 0 -")
   })
 }
+
+test "a form whose only lizard is taken for a comment is warned of" with scenarios {
+  with_tool(() => {
+    write_file("fan.txt", "#1 Fan: swap diagonals\n")
+    expect run_command("fan.txt") == CommandResult { ..run_command(""), stderr: warning("fan.txt") }
+  })
+}
+
+type FormLine = blank | spaces | comment | indented_comment | entry
+type Form = List<FormLine> where it.size <= 3
+type Forms = List<Form> where it.size <= 3
+
+test "each form either enters a lizard or is warned of, and a warning changes nothing else" (
+  forms: Forms,
+) with scenarios {
+  with_tool(() => {
+    var all = "", entering = "", warnings = ""
+    for index, form in forms {
+      name = "form{index}"
+      lines = List.filled_by(form.size, at => match form[at] {
+        :blank => Text("")
+        :spaces => Text("\u{feff} \t\r")
+        :comment => "#{at} Fan: hold"
+        :indented_comment => "  # Fan {at}: hold"
+        :entry => "Fan #{index}.{at}: hold"
+      })
+
+      write_file(name, lines.join("\n"))
+      all.add(" {name}")
+      if form.has(:entry) { entering.add(" {name}") } else { warnings.add(warning(name)) }
+    }
+
+    without = run_command("--no-roster{entering}")
+    page_without = read_file("sports-page.svg")
+    expect not without.stderr.contains("enters no lizard")
+    expect run_command("--no-roster{all}")
+      == CommandResult { ..without, stderr: "{warnings}{without.stderr}" }
+    expect read_file("sports-page.svg") == page_without
+  })
+}
+
+test "a field that can't play is refused" with scenarios {
+  with_tool(() => {
+    expect run_command("--no-roster") == refusal(1, "it takes at least two lizards")
+    expect run_command("duel duel") == refusal(1, "duel:1: Rock is already entered")
+    expect run_command("x") == refusal(2, "\"x\": no such file or folder")
+    write_file("bad", "# mine\nGus swaps diagonals")
+    expect run_command("bad") == refusal(1, "bad:2: expected a name, a colon and a rule")
+  })
+}
+
+test "`only unless` is refused, with its line" with scenarios {
+  with_tool(() => {
+    write_file("mine.txt", "Gus: lean only unless shaded; swap diagonals\n")
+    refused = run_command("mine.txt")
+    expect refused.exit_code == 1 and refused.stdout == "" and refused.stderr.contains("mine.txt:1")
+  })
+}
+
+test "the complaint about an unknown action offers the other's shade" with scenarios {
+  with_tool(() => {
+    write_file("mine.txt", "Gus: find some shade; swap diagonals\n")
+    refused = run_command("mine.txt")
+    expect refused.exit_code == 1 and refused.stdout == ""
+    expect refused.stderr.contains("stand in the other's shade")
+  })
+}
+
+// Saving the page. test/outputs.py tries real links, pipes and standard streams.
 
 test "the page is saved where it's asked for, but never over a form" with scenarios {
   with_tool(() => {
@@ -184,55 +262,7 @@ test "a run that's refused leaves the old page" with scenarios {
   })
 }
 
-test "a form whose only lizard is taken for a comment is warned of" with scenarios {
-  with_tool(() => {
-    write_file("fan.txt", "#1 Fan: swap diagonals\n")
-    expect run_command("fan.txt") == CommandResult { ..run_command(""), stderr: warning("fan.txt") }
-  })
-}
-
-type FormLine = blank | spaces | comment | indented_comment | entry
-type Form = List<FormLine> where it.size <= 3
-type Forms = List<Form> where it.size <= 3
-
-test "each form either enters a lizard or is warned of, and a warning changes nothing else" (
-  forms: Forms,
-) with scenarios {
-  with_tool(() => {
-    var all = "", entering = "", warnings = ""
-    for index, form in forms {
-      name = "form{index}"
-      lines = List.filled_by(form.size, at => match form[at] {
-        :blank => Text("")
-        :spaces => Text("\u{feff} \t\r")
-        :comment => "#{at} Fan: hold"
-        :indented_comment => "  # Fan {at}: hold"
-        :entry => "Fan #{index}.{at}: hold"
-      })
-
-      write_file(name, lines.join("\n"))
-      all.add(" {name}")
-      if form.has(:entry) { entering.add(" {name}") } else { warnings.add(warning(name)) }
-    }
-
-    without = run_command("--no-roster{entering}")
-    page_without = read_file("sports-page.svg")
-    expect not without.stderr.contains("enters no lizard")
-    expect run_command("--no-roster{all}")
-      == CommandResult { ..without, stderr: "{warnings}{without.stderr}" }
-    expect read_file("sports-page.svg") == page_without
-  })
-}
-
-test "a field that can't play is refused" with scenarios {
-  with_tool(() => {
-    expect run_command("--no-roster") == refusal(1, "it takes at least two lizards")
-    expect run_command("duel duel") == refusal(1, "duel:1: Rock is already entered")
-    expect run_command("x") == refusal(2, "\"x\": no such file or folder")
-    write_file("bad", "# mine\nGus swaps diagonals")
-    expect run_command("bad") == refusal(1, "bad:2: expected a name, a colon and a rule")
-  })
-}
+// Following a lizard
 
 test "the page follows the lizard that's named, whatever the case and spacing" with scenarios {
   (arguments, view) = each(
@@ -247,23 +277,6 @@ test "the page follows the lizard that's named, whatever the case and spacing" w
     whole = play_form("{roster}{duel}")
     expect run_command("duel {arguments}").stdout.starts_with(standings.as_text(whole))
     expect read_file("sports-page.svg") == page.render(samples.following(whole, view))
-  })
-}
-
-test "`only unless` is refused, with its line" with scenarios {
-  with_tool(() => {
-    write_file("mine.txt", "Gus: lean only unless shaded; swap diagonals\n")
-    refused = run_command("mine.txt")
-    expect refused.exit_code == 1 and refused.stdout == "" and refused.stderr.contains("mine.txt:1")
-  })
-}
-
-test "the complaint about an unknown action offers the other's shade" with scenarios {
-  with_tool(() => {
-    write_file("mine.txt", "Gus: find some shade; swap diagonals\n")
-    refused = run_command("mine.txt")
-    expect refused.exit_code == 1 and refused.stdout == ""
-    expect refused.stderr.contains("stand in the other's shade")
   })
 }
 
@@ -286,11 +299,4 @@ test "a view with no match in it is refused, and nothing is saved" with scenario
     expect refused.exit_code == 2 and refused.stdout == "" and refused.stderr.contains(complaint)
     expect read_file("sports-page.svg") is none
   })
-}
-
-// The roster is chosen for a good replay, which a change to the sand or the toes could spoil.
-test "the house roster's closest match is won by a betrayal" {
-  played = play_form(roster)
-  expect played.replayed_name(:west) == "Trusting Tom" and played.replayed_name(:east) == "Brutus"
-  expect played.replayed.winner is some(:east) and played.replayed.east.betrayals == 1
 }
