@@ -1,29 +1,55 @@
 # The Noon Dune Championship
 
-Two lizards share a dune crest as the sun climbs, and the first to dive under the sand loses. This
-command plays every pairing from both sides of the crest, prints the standings, and saves a
-newspaper sports page as an SVG. Open it in a browser and its photograph moves: it's the closest
-match, and the halftone dots are the temperatures.
+The Noon Dune Championship is a game in which you write a one-line rule for a lizard, and see how it
+fares. Two lizards share a dune crest as the sun climbs, and the first to dive under the sand loses.
 
-    stet build                            # writes tmp/main
-    tmp/main                              # the house roster; saves sports-page.svg
+This command plays every pairing from both sides of the crest, prints the standings, and saves a
+newspaper sports page as an SVG. Open the page in a browser and its photograph moves. It replays the
+closest match, and its halftone dots are the temperatures.
+
+## Running it
+From the top of the project, build the program and run it. It plays the eight house lizards.
+
+    stet build
+    tmp/main
+
+It prints the standings, and saves the page as sports-page.svg.
+
+       Lizard            P  W  D   L  Pts  Heat diff  Falls  Betrayals
+    1  Brutus           14  9  0   5   18     +4.67°      6          3
+    2  Two-Step Tessa   14  9  0   5   18     +3.63°      0          0
+    3  Hotfoot Harris   14  9  0   5   18     +2.90°      0          0
+    4  Slippery Sid     14  7  0   7   14    +11.43°      0         14
+    5  Old Grudge       14  7  0   7   14     +8.26°      3          0
+    6  Fair Play Freda  14  7  0   7   14     +0.77°      1          0
+    7  Trusting Tom     14  6  0   8   12     +0.15°      7          0
+    8  Parasol Pete     14  2  0  12    4    -31.81°      0          0
+
+    Open sports-page.svg in a browser for the replay.
+
+The columns give the matches that each lizard played, won, drew and lost, its points, its margins won
+less its margins lost, how often it fell, and how often it dropped a rival who was leaning on it.
+
+To enter lizards of your own, write them in a text file, which is called a form, and name it on the
+command line. This adds Gus to the field, and he comes eighth of nine.
 
     echo 'Gus: lean if leaned on; step closer; swap diagonals' > mine.txt
-    tmp/main mine.txt                     # enters Gus as well
+    tmp/main mine.txt
+
+`--no-roster` leaves out the house lizards, so that yours are sure to be in the picture, and `-o`
+says where to save the page. This plays Gus against Ida, and saves duel.svg.
 
     echo 'Ida: lean if touching; step closer; lift the hottest' >> mine.txt
-    tmp/main --no-roster mine.txt -o duel.svg    # just your own, so that they're in the picture
+    tmp/main --no-roster mine.txt -o duel.svg
 
-    tmp/main mine.txt --follow Gus        # replays Gus's closest match, and says what each clause did
-
-It exits with 1 for a mistake in the entries, 2 for a wrong option, a lizard or a match that isn't
-there to follow, a file that can't be read or one that the page mustn't replace, and 3 if the page
-can't be saved. The same entries and options always give the same page.
+The same entries and options always give the same page. The command exits with 1 for a mistake in the
+entries, and with 3 if the page can't be saved. It exits with 2 for a wrong option, a lizard or a match
+that isn't there to follow, a file that can't be read, or one that the page mustn't replace.
 
 The page replaces an existing file only if that file is empty or begins with `<svg`, and never if it's
 given as a form or has an entry in it. Otherwise the command names the file, leaves it as it was, and
 prints no standings. That goes for sports-page.svg too, and through links. A pipe, a device or a
-standard stream is just written to.
+standard stream is just written to, unless the stream is redirected to a form.
 
 ## The game
 Play starts at ten, with each lizard two steps back from the crest on its own side. Each minute,
@@ -87,6 +113,10 @@ staying put, and answers a step in the minute after.
 | `rival lifts above 2` | Feet that the rival has in the air |
 
 ## Following a lizard
+To replay one lizard's closest match, and see what each of its clauses did, follow it.
+
+    tmp/main mine.txt --follow Gus
+
 `--follow NAME` puts that lizard's matches in view. `--against NAME` keeps those against one rival,
 and `--side west` or `--side east` those in which the followed lizard has that side. Case and spacing
 don't matter in a name. The whole championship is still played, but the page replays the closest match
@@ -138,7 +168,7 @@ With `lean if touching and falls below 1` as her first clause, she's only fooled
 from the west, and comes fifth on 16 points. Leave out `--against` to find the next rival to study.
 
 ## What's proved and what's tested
-Proved, for any rules and any field:
+The compiler proves these, for any rules and any field:
 - **Balance.** A stance topples exactly when its weight is outside its support. So a lizard stands
   alone just when it has a diagonal, stands against its rival on any one foot, and never stands
   leaning on air.
@@ -170,7 +200,8 @@ Proved, for any rules and any field:
   were chosen. Following changes no result or standing.
 - **Clauses.** For each minute of a followed lizard's match, the program finds the motion and the
   footwork that it really obeyed. It counts as `down` in just the second and third minutes of a fall.
-  Obeyed adds up to the minutes in view, for the body and again for the feet.
+  The clauses that go with the replay are found from that same match. Obeyed adds up to the minutes in
+  view, for the body and again for the feet.
 - **Incidents.** A step is called a betrayal, and a betrayal fatal, exactly when NOTES.md says, which
   doesn't mean that it changed the result. Each incident that's chosen for a caption happened in its
   minute, and every fall is chosen.
@@ -180,29 +211,42 @@ runs that finish: that the program never panics isn't proved, and indexes, arith
 preconditions are checked as it runs. The claims also share a few one-line helpers with the code, such
 as the one that picks out a side's lizard, and those are only tested.
 
-Only tested:
-- Reading entries, what each word and condition means, and so whether a clause applies, and that each
-  sense has the right value. That takes in `lean back` and `only if`, which are read as the very same
-  clauses as `lean` and `if`.
-- The shape of a shadow, and how fast the sand and the toes heat and cool.
-- Finding a lizard by its name, matching a clause with its wording, and that the clauses shown with
-  the replay are taken from that same match.
-- Each clause's own Obeyed, Overruled and Falls, which are compared with a plain count.
-- That the page calls a match the day's closest only if it is.
-- The names and figures in the captions, the report and the tables, and which lesser news is told.
-- The picture. The tests play the saved SVG of five sample matches, and compare every shot with the
+These are only tested:
+- **Entries.** Tests check how a form is read, what each word and condition means, and so whether a
+  clause applies, and that each sense has the right value. That takes in `lean back` and `only if`,
+  which are read as the very same clauses as `lean` and `if`.
+- **Shade and heat.** Tests check the shape of a shadow, and how fast the sand and the toes heat and
+  cool.
+- **A followed lizard.** Tests check that it's found by its name, and that each clause is shown with
+  its own wording and in its own minute. They compare each clause's Obeyed, Overruled and Falls with a
+  plain count.
+- **The words.** Tests check the names and figures in the captions, the report and the tables, which
+  lesser news is told, and that the page calls a match the day's closest only if it is.
+- **The picture.** The tests play the saved SVG of five sample matches, and compare every shot with the
   match: the scoreboard, the caption, each lizard's place, feet, support and weight, every dot of
   sand, and the chart. They look at the end of each shot, and not at the movement within it. In four
-  more, they compare a followed lizard's clauses in every shot with those in the terminal.
-- That a line of type stays in the room that it's given, for a sample of letters from several
-  alphabets.
-- That the words of right-to-left names in the story are apart and in order, and that a name in the
-  tables is whole and keeps two thirds of its width. A script measures random names in Chromium, and is
-  skipped where that isn't installed. Widths are estimated for Times, and on the wide side, so a name
-  that would only just fit may be broken. A name made of unusually wide signs, such as `‱`, or a page
-  that's set in a wider font than Times, can be squeezed further.
-- Exit codes, warnings, that the page arrives whole wherever it's sent, and which files it may replace.
+  more, they compare a followed lizard's clauses in every shot with those in the terminal. They also
+  keep the FLOP! and DIVE! boxes inside the photograph, and the clauses below its picture.
+- **Type.** A line of type stays in the room that it's given, for a sample of letters from several
+  alphabets. The words of right-to-left names in the story are apart and in order, and a name in the
+  tables is whole and keeps two thirds of its width. Two scripts measure random names in Chromium for
+  that, and are skipped where it isn't installed.
+- **The command.** Tests check its exit codes and warnings, that the page arrives whole wherever it's
+  sent, and which files it may replace.
 
-The tests also keep the FLOP! and DIVE! boxes inside the photograph, and the clauses below its picture.
-Nothing else checks how the rest of the page looks, such as where things are placed or whether they can
-be read. It has only been viewed in Chromium.
+Nothing checks how the rest of the page looks, such as where things are placed or whether they can be
+read.
+
+To run the proofs, use `stet prove --thorough`. To run the tests, use `stet test --thorough --scripts`.
+
+## Known limits
+- The page has only been viewed in Chromium, and never with names in Chinese, Japanese or Thai.
+- Widths are estimated for Times, and on the wide side, so a name in the tables that would only just
+  fit may be broken.
+- A name made of unusually wide signs, such as `‱`, or a page that's set in a wider font than Times,
+  can be squeezed to less than two thirds of its width.
+- A long name runs on to further lines in the tables, but in the photograph's scoreboard it's squeezed
+  onto one.
+- A joined emoji in a name, such as 👨‍👩‍👧‍👦, stretches its line of type. The line can still be read.
+- Every pairing is played and printed, so time and size grow with the square of the field. A field of
+  500 lizards takes about 20 seconds, and makes a page of over 50 MB.
